@@ -1,0 +1,24 @@
+# Notes
+
+## Open questions about the spec
+- **Which days are an instrument's "days in the period"?** The spec counts a day without trading as
+  zero, yet allows an instrument to have no days. Here the instruments file has a column for each
+  day. An empty cell is a day without trading. `n/a` is a day on which the instrument wasn't listed,
+  and is left out of its average. So a row of empty cells gets the lowest band, and a row of `n/a`
+  is unrated.
+- **Does an unrated instrument keep its old tick?** Here it gets no new tick, since a tick has to
+  come from the row for a band. Its old band and tick are still printed.
+- **Has a band "changed" if there's none on one side?** Here it has, so that a reviewer who asks for
+  changes sees new listings, and instruments that lost their rating. The same goes for ticks.
+
+## Rules that must always hold
+1. An instrument with more average daily trades never gets a lower band than one with fewer.
+2. An instrument gets the band that the table gives for its exact average. Rounding never moves it
+   across a threshold.
+3. Every tick comes from the table's row for that band and price. A price exactly on a boundary
+   takes the row that starts there.
+4. Days without trading count as zero in the average.
+5. An instrument with no days in the period is unrated, and no other instrument is.
+6. The report has every instrument that meets my conditions, once, and no other, in the order that I
+   asked for.
+7. A mistake in a file or a condition stops the review, and never gives me a report that looks whole.
