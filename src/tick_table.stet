@@ -1,4 +1,5 @@
 // The venue's table, which maps average daily trades to a band, and a band and a price to a tick.
+import csv
 
 // A higher band is a more liquid one.
 pub type Band = Int where it >= 0, "can't be negative"
@@ -15,6 +16,8 @@ pub type Tick = Amount where it > 0, "must be above 0"
 // A row gives only where its band and its price range start. Each ends where the next one starts,
 // so a table can't have a gap or an overlap.
 pub data TableRow { band: Band, min_trades: TradesPerDay, min_price: Price, tick: Tick }
+
+pub TableRow is csv.Csv
 
 pub type TickTable { pub readonly rows: List<TableRow> }
   claim is_sound(@rows)

@@ -1,0 +1,61 @@
+// Reads the two CSV files: the tick table and the instruments.
+//
+// Both refuse a column that they don't know. Ignoring one would drop a day whose heading is
+// mistyped from every average, or pass over an upper limit that the table's author relied on.
+import csv
+import ./tick_table { Flaw, TableRow, TickTable }
+
+// A mistake in a file, in words for the person who has to mend it.
+pub data Mistake { message: Text }
+
+const cell_rules = csv.RecordOptions { trim_cells: true }
+
+fn Mistake.of_syntax(error: csv.ParseError) -> Mistake {
+  Mistake { message: "line {error.line}: {error.kind.message()}" }
+}
+
+fn Mistake.in_cell(line: Int, column: Str, problem: Str) -> Mistake {
+  Mistake { message: "line {line}, column {column}: {problem}" }
+}
+
+// Reads the headings, which have to include each of `required`.
+fn open(text: Str, required: [Text]) -> csv.Reader {
+  var reader = csv.named_reader(text, ',') catch e { fail Mistake.of_syntax(e) }
+  reader.rename_columns(name => name.trim().lower_ascii()) catch e { fail Mistake.of_syntax(e) }
+  if required.first_where(name => not reader.names.has(name)) is some(missing) {
+    fail Mistake { message: "there's no column named {missing}" }
+  }
+
+  reader
+}
+
+// Returns none after the last row.
+fn next_record<T: csv.Csv + Owned>(edit reader: csv.Reader) -> T? {
+  has_row = reader.next() catch e { fail Mistake.of_syntax(e) }
+  if not has_row { return none }
+  reader.decode<T>(cell_rules) catch e { fail Mistake.in_cell(e.line, e.column, "{e.message}") }
+}
+
+pub fn read_table(text: Str) -> TickTable {
+  columns = csv.column_names<TableRow>()
+  var reader = open(text, columns)
+  if reader.names.first_where(name => not columns.has(name)) is some(unknown) {
+    fail Mistake { message: "the heading \"{unknown}\" isn't one of {columns.join(", ")}" }
+  }
+
+  var rows = List<TableRow>()
+  while next_record<TableRow>(edit reader) is some(row) { rows.push(row) }
+  TickTable(rows) catch flaw { fail Mistake { message: describe(flaw) } }
+}
+
+fn describe(flaw: Flaw) -> Text {
+  match flaw {
+    :two_thresholds(band) => "the rows of band {band} don't all have the same min_trades"
+    :bands_out_of_order(lower, higher) =>
+      "band {higher} must have a higher min_trades than band {lower}"
+    :repeated_range(band, price) =>
+      "band {band} has two rows with min_price {price.text().without_trailing_zeros()}"
+    :no_band_from_zero => "the lowest band must have min_trades 0"
+    :no_range_from_zero(band) => "band {band} needs a row with min_price 0"
+  }
+}
