@@ -3,7 +3,9 @@
 // Both refuse a column that they don't know. Ignoring one would drop a day whose heading is
 // mistyped from every average, or pass over an upper limit that the table's author relied on.
 import csv
-import ./tick_table { Flaw, TableRow, TickTable }
+import time
+import ./review { Day, Instrument }
+import ./tick_table { Band, Flaw, Price, TableRow, Tick, TickTable }
 
 // A mistake in a file, in words for the person who has to mend it.
 pub data Mistake { message: Text }
@@ -58,4 +60,68 @@ fn describe(flaw: Flaw) -> Text {
     :no_band_from_zero => "the lowest band must have min_trades 0"
     :no_range_from_zero(band) => "band {band} needs a row with min_price 0"
   }
+}
+
+// The columns of the instruments file, apart from its days.
+data Listing { instrument: Text, price: Price?, old_band: Band?, old_tick: Tick? }
+
+Listing is csv.Csv
+
+pub fn read_instruments(text: Str) -> List<Instrument> {
+  var reader = open(text, csv.column_names<Listing>())
+  day_columns = find_day_columns(reader.names)
+  var instruments = List<Instrument>(), line_of = Map<Text, Int>()
+  while next_record<Listing>(edit reader) is some(listing) {
+    line = reader.line
+    name = listing.instrument
+    if name.is_empty() { fail Mistake.in_cell(line, "instrument", "is empty") }
+    if line_of.get(name) is some(earlier) {
+      fail Mistake.in_cell(line, "instrument", "{name} is already on line {earlier}")
+    }
+
+    days = day_columns.map(at => {
+      read_day(reader.row[at].trim()) else fail Mistake.in_cell(line, reader.names[at], day_rule)
+    })
+
+    if listing.price is none and not days.all(day => day is :not_listed) {
+      fail Mistake.in_cell(line, "price", "is empty, but the instrument has days in the period")
+    }
+
+    line_of[name] = line
+    instruments.push(Instrument {
+      name,
+      price: listing.price,
+      old_band: listing.old_band,
+      old_tick: listing.old_tick,
+      days,
+    })
+  }
+
+  instruments
+}
+
+fn find_day_columns(headings: [Text]) -> List<Int> {
+  named = csv.column_names<Listing>()
+  var day_columns = List<Int>()
+  for at, heading in headings {
+    if named.has(heading) { continue }
+    if time.Date.read(heading) is none {
+      fail Mistake {
+        message: "the heading \"{heading}\" isn't a date such as 2026-10-01, or one of "
+          + named.join(", "),
+      }
+    }
+
+    day_columns.push(at)
+  }
+
+  day_columns
+}
+
+const day_rule = "must be a number of trades from 0 to 4294967295, n/a or empty"
+
+fn read_day(cell: Str) -> Day? {
+  if cell.is_empty() { return :no_trading }
+  if cell.equals_no_case_ascii("n/a") { return :not_listed }
+  :traded(try u32.of(try cell.to_u64()))
 }

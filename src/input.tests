@@ -42,3 +42,68 @@ test "each flaw in a table is explained" {
   expect table_mistake(table_headings + "2,0,0,1\n1,10,0,1")
     == "band 2 must have a higher min_trades than band 1"
 }
+
+const instrument_headings = "instrument,price,old_band,old_tick,2026-10-01,2026-10-02\n"
+
+// Returns what's wrong with an instruments file, or "" if it's accepted.
+fn instruments_mistake(text: Str) -> Text {
+  _ = read_instruments(text) catch e { return e.message }
+  ""
+}
+
+test "an empty cell is a day without trading, and n/a is no day" {
+  instruments = read_instruments(instrument_headings + " A ,1.5,2,0.01, 7 ,\nB,,,,n/a,N/A\n")
+  expect instruments == [
+    Instrument {
+      name: "A",
+      price: 1.5,
+      old_band: 2,
+      old_tick: 0.01,
+      days: [:traded(7), :no_trading],
+    },
+    Instrument {
+      name: "B",
+      price: none,
+      old_band: none,
+      old_tick: none,
+      days: [:not_listed, :not_listed],
+    },
+  ]
+}
+
+test "days may be among the other columns, or absent" {
+  expect read_instruments("2026-10-01,price,old_tick,old_band,instrument\n3,1,,,A")[0].days
+    == [:traded(3)]
+  expect read_instruments("instrument,price,old_band,old_tick\nA,1,,")[0].days.is_empty()
+}
+
+test "a heading that's not a date is refused, so that no day is lost or counted twice" {
+  heading = each("2026-10-32", "2026-10-1", "+2026-10-01", "1 oct", "")
+  expect instruments_mistake("instrument,price,old_band,old_tick,{heading}\n")
+    == "the heading \"{heading}\" isn't a date such as 2026-10-01, or one of "
+      + "instrument, price, old_band, old_tick"
+}
+
+test "a day can't have two columns" {
+  expect instruments_mistake("instrument,price,old_band,old_tick,2026-10-01, 2026-10-01\n")
+    == "line 1: two columns have the same name"
+}
+
+test "a day's trades are a whole number" {
+  cell = each("-1", "1.5", "none", "-", "4294967296", "99999999999999999999999")
+  expect instruments_mistake(instrument_headings + "A,1,,,4294967295,{cell}")
+    == "line 2, column 2026-10-02: must be a number of trades from 0 to 4294967295, n/a or empty"
+}
+
+test "a bad instrument is named by its line" {
+  expect instruments_mistake(instrument_headings + " ,1,,,1,1")
+    == "line 2, column instrument: is empty"
+  expect instruments_mistake(instrument_headings + "A,1,,,1,1\n\nA ,2,,,1,1")
+    == "line 4, column instrument: A is already on line 2"
+  expect instruments_mistake(instrument_headings + "A,-1,,,1,1")
+    == "line 2, column price: can't be negative"
+  expect instruments_mistake(instrument_headings + "A,,,,n/a,")
+    == "line 2, column price: is empty, but the instrument has days in the period"
+  expect instruments_mistake(instrument_headings + "A,1,,,1")
+    == "line 2: a row has a different number of cells than the header"
+}
