@@ -2,6 +2,7 @@
 import cli
 import io
 import system
+import ./conditions { Condition }
 import ./input
 import ./report
 import ./review
@@ -10,10 +11,13 @@ import ./review
 data Options {
   // CSV with instrument, price, old_band, old_tick and a column for each date
   instruments: cli.File,
-  ticks: cli.File,  // CSV with band, min_trades, min_price and tick
+  ticks: cli.File,         // CSV with band, min_trades, min_price and tick
+  conditions: List<Text>,  // print only rows that meet this, as in 'band_changed and price > 100'
 }
 
-Options is cli.Cli { instruments as "INSTRUMENTS", ticks as "TABLE" }
+Options is cli.Cli {
+  instruments as "INSTRUMENTS", ticks as "TABLE", conditions as "-w --where CONDITION"
+}
 
 data Failure { exit_code: u8, message: Text }
 
@@ -28,9 +32,14 @@ fn read_file<T: Owned>(file: cli.File, parse: fn(Str) -> T fails input.Mistake) 
 }
 
 fn run(options: Options) {
+  wanted = options.conditions.map(text => Condition.parse(text)) catch e {
+    fail Failure { exit_code: 2, message: "--where: {e.message}" }
+  }
+
   ticks = read_file(options.ticks, input.read_table)
   instruments = read_file(options.instruments, input.read_instruments)
-  rows = instruments.map(instrument => review.review(instrument, ticks))
+  reviewed = instruments.map(instrument => review.review(instrument, ticks))
+  rows = conditions.select(reviewed, wanted)
   io.with_stdout(print => print(report.render(rows))) catch e {
     fail Failure { exit_code: 3, message: "the report is incomplete: {e.text()}" }
   }

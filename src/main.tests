@@ -84,3 +84,38 @@ test "a reader that goes away ends the tool with 141" with scenarios {
     expect process.wait_for_exit(1m) == 141
   })
 }
+
+// Returns the instruments that a review of the example files prints, in order.
+fn printed_names(options: Str) -> Text {
+  outcome = run_review(options)
+  expect outcome.stderr == ""
+  expect outcome.exit_code == 0
+  outcome.stdout.lines()[1..].map(line => line.cut(' ').0).join(" ")
+}
+
+test "conditions pick rows" with scenarios {
+  with_tool(() => {
+    expect printed_names("--where 'band_changed and price > 100'") == "ALDER CEDAR"
+    expect printed_names("-w band_changed -w 'price < 200'") == "ALDER LARCH"
+    expect printed_names("-w 'tick_changed and not band_changed'") == "BIRCH"
+    expect printed_names("-w 'new_band < old_band or old_tick = 0.0020'") == "CEDAR HAZEL"
+    expect printed_names("-w 'new_band in (1, 4) and average >= 9.75'") == "ALDER CEDAR"
+    expect printed_names(`-w 'instrument contains "ch" and days = 4'`) == "BIRCH"
+    expect printed_names("-w 'price > 1000'") == ""
+  })
+}
+
+test "a missing value is null, and gaining or losing a band is a change" with scenarios {
+  with_tool(() => {
+    expect printed_names("-w band_changed") == "ALDER CEDAR LARCH ROWAN"
+    expect printed_names("-w unrated") == "ROWAN"
+    expect printed_names("-w 'old_band = null'") == "LARCH"
+    expect printed_names("-w 'new_band < 2'") == "CEDAR MAPLE"
+  })
+}
+
+test "a mistake in a condition stops the review" with scenarios {
+  with_tool(() => {
+    expect run_review("-w 'price >'") == refusal(2, "--where: expected a name or a value at byte 7")
+  })
+}

@@ -1,20 +1,36 @@
-// The report's columns, and how it's printed.
+// The fields of the report, and how it's printed.
 import decimal { Unbounded }
 import unicode
 import ./review { Row }
 
-pub table Field | align: unicode.Align {
-  instrument    | :left
-  price         | :right
-  days          | :right
-  average       | :right
-  old_band      | :right
-  new_band      | :right
-  old_tick      | :right
-  new_tick      | :right
+pub type Kind = text | number | flag
+
+// Flags are for picking and sorting rows, and aren't printed.
+pub table Field | kind: Kind {
+  instrument    | :text
+  price         | :number
+  days          | :number
+  average       | :number
+  old_band      | :number
+  new_band      | :number
+  old_tick      | :number
+  new_tick      | :number
+  band_changed  | :flag
+  tick_changed  | :flag
+  unrated       | :flag
 }
 
-pub type Cell = blank | text(Text) | number(Unbounded)
+pub type Cell = blank | text(Text) | number(Unbounded) | flag(Bool)
+
+// A mistake in what a reviewer typed to pick or sort the rows.
+pub data BadRequest { message: Text }
+
+pub fn Field.named(name: Str) -> Field {
+  Field.from_name(name) else fail BadRequest {
+    message: "there's no field named {name}. The fields are "
+      + Field.all.map(field => field.name).join(", "),
+  }
+}
 
 pub fn Field.cell(self, row: Row) -> Cell {
   match self {
@@ -26,6 +42,9 @@ pub fn Field.cell(self, row: Row) -> Cell {
     :new_band => whole_cell(row.rating?.band)
     :old_tick => decimal_cell(row.old_tick)
     :new_tick => decimal_cell(row.rating?.tick)
+    :band_changed => :flag(row.rating?.band != row.old_band)
+    :tick_changed => :flag(row.rating?.tick != row.old_tick)
+    :unrated => :flag(row.rating is none)
   }
 }
 
@@ -39,9 +58,10 @@ fn decimal_cell<D: Decimal>(value: D?) -> Cell {
 
 // Returns the report as a table, with a line of headings.
 pub fn render(rows: [Row]) -> Text {
-  var lines: List<List<Text>> = [Field.all.map(field => "{field.name}")]
+  columns = Field.all.filter(field => field.kind is not :flag)
+  var lines: List<List<Text>> = [columns.map(field => "{field.name}")]
   lines.grow_by(rows.size, [])
-  for field in Field.all {
+  for field in columns {
     cells = rows.map(row => field.cell(row))
 
     // A column's numbers all get as many places as the longest needs, so that they line up.
@@ -50,13 +70,18 @@ pub fn render(rows: [Row]) -> Text {
     for at, cell in cells { lines[at + 1].push(show(field, cell, places)) }
   }
 
-  unicode.format_table(lines, Field.all.map(field => field.align))
+  unicode.format_table(lines, columns.map(field => if field.kind is :number {
+    unicode.Align.right
+  } else {
+    :left
+  }))
 }
 
 fn show(field: Field, cell: Cell, places: Int) -> Text {
   match cell {
     :blank => if field is :new_band { "unrated" } else { "-" }
     :text(text) => text
+    :flag(flag) => "{flag}"
     :number(number) => {
       own_places = number.size().1
       point = if own_places == 0 and places > 0 { "." } else { "" }
