@@ -4,6 +4,7 @@ import io
 import system
 import ./conditions { Condition }
 import ./input
+import ./ordering
 import ./report
 import ./review
 
@@ -13,10 +14,14 @@ data Options {
   instruments: cli.File,
   ticks: cli.File,         // CSV with band, min_trades, min_price and tick
   conditions: List<Text>,  // print only rows that meet this, as in 'band_changed and price > 100'
+  sort: cli.AnyText?,      // sort by these fields, as in new_band,-price (- is descending)
 }
 
 Options is cli.Cli {
-  instruments as "INSTRUMENTS", ticks as "TABLE", conditions as "-w --where CONDITION"
+  instruments as "INSTRUMENTS",
+  ticks as "TABLE",
+  conditions as "-w --where CONDITION",
+  sort as "-s --sort FIELDS"
 }
 
 data Failure { exit_code: u8, message: Text }
@@ -36,10 +41,15 @@ fn run(options: Options) {
     fail Failure { exit_code: 2, message: "--where: {e.message}" }
   }
 
+  sort_keys = ordering.parse(options.sort?.text() else "") catch e {
+    fail Failure { exit_code: 2, message: "--sort: {e.message}" }
+  }
+
   ticks = read_file(options.ticks, input.read_table)
   instruments = read_file(options.instruments, input.read_instruments)
   reviewed = instruments.map(instrument => review.review(instrument, ticks))
-  rows = conditions.select(reviewed, wanted)
+  var rows = conditions.select(reviewed, wanted)
+  ordering.sort(edit rows, sort_keys)
   io.with_stdout(print => print(report.render(rows))) catch e {
     fail Failure { exit_code: 3, message: "the report is incomplete: {e.text()}" }
   }
