@@ -12,9 +12,9 @@ import ./review
 data Options {
   // CSV with instrument, price, old_band, old_tick and a column for each date
   instruments: cli.File,
-  ticks: cli.File,         // CSV with band, min_trades, min_price and tick
-  conditions: List<Text>,  // print only rows that meet this, as in 'band_changed and price > 100'
-  sort: cli.AnyText?,      // sort by these fields, as in new_band,-price (- is descending)
+  ticks: cli.File,          // CSV with band, min_trades, min_price and tick
+  conditions: List<Text>,   // print only rows that meet this, as in 'band_changed and price > 100'
+  sort: List<cli.AnyText>,  // sort by these fields, as in new_band,-price (- is descending)
 }
 
 Options is cli.Cli {
@@ -41,7 +41,7 @@ fn run(options: Options) {
     fail Failure { exit_code: 2, message: "--where: {e.message}" }
   }
 
-  sort_keys = ordering.parse(options.sort?.text() else "") catch e {
+  sort_keys = options.sort.flat_map(fields => ordering.parse(fields.text())) catch e {
     fail Failure { exit_code: 2, message: "--sort: {e.message}" }
   }
 

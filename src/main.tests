@@ -124,6 +124,7 @@ test "rows are sorted by each field in turn, and ties keep the file's order" wit
   with_tool(() => {
     expect printed_names("--sort -instrument") == "ROWAN MAPLE LARCH HAZEL CEDAR BIRCH ALDER"
     expect printed_names("-s new_band,price") == "MAPLE CEDAR BIRCH HAZEL LARCH ALDER ROWAN"
+    expect printed_names("-s new_band -s price") == "MAPLE CEDAR BIRCH HAZEL LARCH ALDER ROWAN"
     expect printed_names("-s -band_changed") == "ALDER CEDAR LARCH ROWAN BIRCH HAZEL MAPLE"
     expect printed_names("-w 'price >= 100' -s -price") == "CEDAR ALDER BIRCH"
   })
