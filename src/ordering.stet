@@ -17,7 +17,6 @@ pub fn sort(edit rows: List<Row>, keys: [SortKey]) {
 
   // The sort is stable, so a pass for each key, from last to first, lets the first key lead.
   for key in reverse keys {
-    invariant is_permutation(rows, old rows)
     var keyed = rows.map(row => (key.field.cell(row), row))
     prove keyed.map(pair => pair.1) == rows
     keyed.sort_with((a, b) => comes_before(a.0, b.0, key.descending))

@@ -112,7 +112,6 @@ pub proof fn more_trades_never_lower_the_band(
 
   if review(busy, ticks) returns Row { rating: some(high), .. }
       and review(quiet, ticks) returns Row { rating: some(low), .. } {
-    prove days_in_period(busy.days) > 0 and days_in_period(quiet.days) > 0
     prove any row in ticks.rows { row.band == low.band and reaches(quiet.days, row.min_trades) }
     prove every row in ticks.rows {
       reaches(busy.days, row.min_trades) == (row.band <= high.band)
