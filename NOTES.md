@@ -22,3 +22,20 @@
 6. The report has every instrument that meets my conditions, once, and no other, in the order that I
    asked for.
 7. A mistake in a file or a condition stops the review, and never gives me a report that looks whole.
+
+## Other rules
+- A file with an unknown or repeated heading is refused, as is one that names an instrument twice.
+- Only the first mistake is reported. The command line is checked first, then the table, and then
+  the instruments.
+- Spaces around a cell are ignored, and so is the case of headings and of `n/a`.
+- Instruments' names are compared and sorted byte by byte, so `abc` and `ABC` are two instruments.
+  In a condition, `contains`, `starts_with` and `like` ignore the case of ASCII letters.
+- The period is exactly the file's date columns. Nothing checks them against a calendar, and a file
+  with none leaves every instrument unrated.
+- A day may have up to 4,294,967,295 trades. A price may be 0 but not negative, and a tick must be
+  above 0. A number with too many decimal places is refused, and never rounded.
+- An old band or tick needn't be in today's table.
+- A condition that names an unknown field, or compares values of different kinds, is refused even
+  if no row would reach that part of it.
+- If no row meets the conditions, the report is just its headings, and the exit code is 0.
+- Each column's numbers are printed with as many decimal places as the longest of them needs.
