@@ -58,6 +58,20 @@ test "a mistake in either file stops the review, and nothing is printed" with sc
 test "a file that can't be read is reported" with scenarios {
   with_tool(() => {
     expect run_command("x table.csv") == refusal(2, "x: no such file or folder")
+
+    write_file("instruments.csv", concat([example_instruments, [u8(0xff)]]))
+    expect run_review() == refusal(2, "instruments.csv: it isn't UTF-8 text")
+  })
+}
+
+test "the command line is checked before the files" with scenarios {
+  with_tool(() => {
+    expect run_command("x y -w '>'") == refusal(2, "--where: expected a name or a value at byte 0")
+    expect run_command("x y -s ,") == refusal(2, "--sort: expected a name at byte 0")
+
+    misspelled = run_review("--wher unrated")
+    expect misspelled.exit_code == 2
+    expect misspelled.stdout == ""
   })
 }
 
@@ -105,12 +119,60 @@ test "conditions pick rows" with scenarios {
   })
 }
 
+test "a comparison includes its boundary only if it has an equals sign" with scenarios {
+  with_tool(() => {
+    expect printed_names("-w 'price < 100'") == "HAZEL LARCH MAPLE"
+    expect printed_names("-w 'price <= 100'") == "BIRCH HAZEL LARCH MAPLE"
+    expect printed_names("-w 'price <= 99.999999999999999999'") == "HAZEL LARCH MAPLE"
+    expect printed_names("-w 'price >= 100'") == "ALDER BIRCH CEDAR"
+    expect printed_names("-w 'price > 100'") == "ALDER CEDAR"
+  })
+}
+
+test "not in picks all the rows that in doesn't, including those with no value" with scenarios {
+  with_tool(() => {
+    expect printed_names("-w 'old_band in (1, 2)'") == "BIRCH CEDAR MAPLE ROWAN"
+    expect printed_names("-w 'old_band not in (1, 2)'") == "ALDER HAZEL LARCH"
+  })
+}
+
+test "starts_with and like match from the start of a name, in either case" with scenarios {
+  with_tool(() => {
+    expect printed_names(`-w 'instrument starts_with "l"'`) == "LARCH"
+    expect printed_names(`-w 'instrument like "%r"'`) == "ALDER CEDAR"
+    expect printed_names(`-w 'instrument like "_a%"'`) == "HAZEL LARCH MAPLE"
+    expect printed_names(`-w 'instrument like "alde"'`) == ""
+    expect printed_names(`-w 'instrument not like "%e%"'`) == "BIRCH LARCH ROWAN"
+  })
+}
+
+test "names that differ in case are different instruments, and sort by their bytes" with scenarios {
+  with_tool(() => {
+    write_file(
+      "instruments.csv",
+      "instrument,price,old_band,old_tick\nabc,,,\nÉa,,,\nZed,,,\nABC,,,\nab,,,\n",
+    )
+    expect printed_names("-s instrument") == "ABC Zed ab abc Éa"
+    expect printed_names("-s -instrument") == "Éa abc ab Zed ABC"
+    expect printed_names(`-w 'instrument = "abc"'`) == "abc"
+    expect printed_names(`-w 'instrument starts_with "abc"'`) == "abc ABC"
+  })
+}
+
 test "a missing value is null, and gaining or losing a band is a change" with scenarios {
   with_tool(() => {
     expect printed_names("-w band_changed") == "ALDER CEDAR LARCH ROWAN"
     expect printed_names("-w unrated") == "ROWAN"
     expect printed_names("-w 'old_band = null'") == "LARCH"
     expect printed_names("-w 'new_band < 2'") == "CEDAR MAPLE"
+  })
+}
+
+test "an instrument that had no band and gets none hasn't changed" with scenarios {
+  with_tool(() => {
+    write_file("instruments.csv", "instrument,price,old_band,old_tick\nA,,,\n")
+    expect printed_names("-w 'band_changed or tick_changed'") == ""
+    expect printed_names("-w 'new_band != old_band'") == "A"
   })
 }
 

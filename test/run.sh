@@ -35,5 +35,13 @@ expect_text err "instruments.csv: there's no column named band"
 expect_exit 2 "$PROGRAM" missing table.csv
 expect_text err 'no such file or folder'
 
+# A report that can't be written mustn't pass for a whole one.
+expect_exit 3 sh -c '"$PROGRAM" instruments.csv table.csv >&-'
+expect_text err 'the report is incomplete'
+if [ -c /dev/full ]; then
+  expect_exit 3 sh -c '"$PROGRAM" instruments.csv table.csv > /dev/full'
+  expect_text err 'the disk is full'
+fi
+
 expect_exit 0 "$PROGRAM" --help
 expect_text out usage
