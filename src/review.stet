@@ -34,11 +34,15 @@ pub spec fn reaches(days: [Day], threshold: TradesPerDay) -> Bool {
 }
 
 // Returns the number of days in the period, and the trades in all of them.
-fn tally(days: [Day]) -> (Size, Int) {
+// The total is an i128, so that no number of days can overflow it.
+fn tally(days: [Day]) -> (Size, i128) {
   claim result.0 == days_in_period(days) and result.1 == total_trades(days)
+  claim 0 <= result.1 <= result.0 * u32.max_value()
 
-  var day_count = 0, total = 0
+  var day_count = 0, total: i128 = 0
   for day in days {
+    invariant 0 <= total <= day_count * u32.max_value()
+
     match day {
       :not_listed => {}
       :no_trading => day_count += 1
@@ -53,6 +57,9 @@ fn tally(days: [Day]) -> (Size, Int) {
 }
 
 pub fn review(instrument: Instrument, ticks: TickTable) -> Row {
+  // It returns for every instrument, so the claims below leave none out.
+  claim never panics
+  claim terminates
   claim result.name == instrument.name and result.price == instrument.price
   claim result.old_band == instrument.old_band and result.old_tick == instrument.old_tick
   claim result.day_count == days_in_period(instrument.days)
@@ -80,7 +87,7 @@ pub fn review(instrument: Instrument, ticks: TickTable) -> Row {
   var rating: Rating? = none
   if day_count > 0 {
     // Rounding to the nearest would lift 9.996 into a band that starts at 10.
-    average = Hundredths.from_ratio(total, day_count, :floor) else panic("an average of u32s fits")
+    average = Hundredths.units(Int(100 * total / day_count))
     price = instrument.price else panic("an instrument with days has a price")
     band = ticks.band_for(average)
     rating = Rating { average, band, tick: ticks.tick_for(band, price) }
