@@ -68,10 +68,19 @@ data Listing { instrument: Text, price: Price?, old_band: Band?, old_tick: Tick?
 Listing is csv.Csv
 
 pub fn read_instruments(text: Str) -> List<Instrument> {
+  claim if succeeds { result.all_distinct(instrument => instrument.name) }
+
+  // No row is passed over. The extra call is the one that finds the end of the file.
+  claim if succeeds { next_record.calls.size == result.size + 1 }
+
   var reader = open(text, csv.column_names<Listing>())
   day_columns = find_day_columns(reader.names)
   var instruments = List<Instrument>(), line_of = Map<Text, Int>()
   while next_record<Listing>(edit reader) is some(listing) {
+    invariant every instrument in instruments { line_of.has(instrument.name) }
+    invariant next_record.calls.size == instruments.size
+    invariant instruments.all_distinct(instrument => instrument.name)
+
     line = reader.line
     name = listing.instrument
     if name.is_empty() { fail Mistake.in_cell(line, "instrument", "is empty") }
@@ -79,28 +88,62 @@ pub fn read_instruments(text: Str) -> List<Instrument> {
       fail Mistake.in_cell(line, "instrument", "{name} is already on line {earlier}")
     }
 
-    days = day_columns.map(at => {
-      read_day(reader.row[at].trim()) else fail Mistake.in_cell(line, reader.names[at], day_rule)
-    })
-
-    if listing.price is none and not days.all(day => day is :not_listed) {
-      fail Mistake.in_cell(line, "price", "is empty, but the instrument has days in the period")
-    }
-
     line_of[name] = line
-    instruments.push(Instrument {
-      name,
-      price: listing.price,
-      old_band: listing.old_band,
-      old_tick: listing.old_tick,
-      days,
-    })
+    instruments.push(read_instrument(listing, reader, day_columns))
   }
 
   instruments
 }
 
+// Adds the days in the reader's current row to that row's listing.
+fn read_instrument(listing: Listing, reader: csv.Reader, day_columns: [Int]) -> Instrument {
+  claim if every at in day_columns { 0 <= at < reader.row.size } {
+    succeeds == every at in day_columns {
+      read_day(reader.row[at].trim()) is some(day)
+        and (day is :not_listed or listing.price is not none)
+    }
+  }
+
+  claim if succeeds {
+    result.name == listing.instrument
+      and result.price == listing.price
+      and result.old_band == listing.old_band
+      and result.old_tick == listing.old_tick
+  }
+
+  claim if succeeds {
+    result.days.size == day_columns.size
+      and every i, at in day_columns { read_day(reader.row[at].trim()) == result.days[i] }
+  }
+
+  line = reader.line
+  days = day_columns.map(at => {
+    read_day(reader.row[at].trim()) else fail Mistake.in_cell(line, reader.names[at], day_rule)
+  })
+
+  if listing.price is none and not days.all(day => day is :not_listed) {
+    fail Mistake.in_cell(line, "price", "is empty, but the instrument has days in the period")
+  }
+
+  Instrument {
+    name: listing.instrument,
+    price: listing.price,
+    old_band: listing.old_band,
+    old_tick: listing.old_tick,
+    days,
+  }
+}
+
+// Every column but the four named ones is a day.
+spec fn is_day_heading(heading: Str) -> Bool {
+  heading != "instrument" and heading != "price" and heading != "old_band" and heading != "old_tick"
+}
+
 fn find_day_columns(headings: [Text]) -> List<Int> {
+  claim if succeeds {
+    result == range_list(0, headings.size).filter(at => is_day_heading(headings[at]))
+  }
+
   named = csv.column_names<Listing>()
   var day_columns = List<Int>()
   for at, heading in headings {
@@ -120,7 +163,20 @@ fn find_day_columns(headings: [Text]) -> List<Int> {
 
 const day_rule = "must be a number of trades from 0 to 4294967295, n/a or empty"
 
+spec fn is_trade_count(cell: Str) -> Bool {
+  cell.size > 0
+    and (every byte in cell.bytes { '0' <= byte <= '9' })
+    and value_of_digits(cell, 10) <= 4_294_967_295
+}
+
 fn read_day(cell: Str) -> Day? {
+  claim never panics
+  claim (result is some(:no_trading)) == (cell == "")
+  claim (result is some(:not_listed))
+    == (cell == "n/a" or cell == "N/A" or cell == "n/A" or cell == "N/a")
+  claim (result is some(:traded(_))) == is_trade_count(cell)
+  claim if result is some(:traded(trades)) { trades == value_of_digits(cell, 10) }
+
   if cell.is_empty() { return :no_trading }
   if cell.equals_no_case_ascii("n/a") { return :not_listed }
   :traded(try u32.of(try cell.to_u64()))

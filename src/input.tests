@@ -90,7 +90,7 @@ test "a day can't have two columns" {
 }
 
 test "a day's trades are a whole number" {
-  cell = each("-1", "1.5", "none", "-", "4294967296", "99999999999999999999999")
+  cell = each("-1", "+1", "1e2", "na", "1.5", "none", "-", "4294967296", "99999999999999999999999")
   expect instruments_mistake(instrument_headings + "A,1,,,4294967295,{cell}")
     == "line 2, column 2026-10-02: must be a number of trades from 0 to 4294967295, n/a or empty"
 }
