@@ -1,4 +1,5 @@
 // The conditions that reviewers type to pick rows.
+import decimal { Unbounded }
 import filters { Comparison, Filter, Operand, Value }
 import ./report { BadRequest, Field, Kind }
 import ./review { Row }
@@ -74,7 +75,8 @@ fn value_of(field: Field, row: Row) -> Value {
   match field.cell(row) {
     :blank => :null
     :text(text) => :text(text)
-    :number(number) => :decimal(number)
+    :number(units) =>
+      :decimal(Unbounded.read(report.number_text(units)) else panic("it's a number"))
     :flag(flag) => :bool(flag)
   }
 }

@@ -73,3 +73,17 @@ test "a deeply nested condition is decided or refused" {
     expect condition.is_met_by(row) == (depth % 2 == 0)
   }
 }
+
+test "a condition sees a row's numbers exactly" (row: Row) {
+  var facts: List<Text> = ["days = {row.day_count}"]
+  if row.price is some(price) { facts.push("price = {price.text()}") }
+  if row.old_band is some(band) { facts.push("old_band = {band}") }
+  if row.old_tick is some(tick) { facts.push("old_tick = {tick.text()}") }
+  if row.rating is some(rating) {
+    facts.push("average = {rating.average.text()}")
+    facts.push("new_band = {rating.band}")
+    facts.push("new_tick = {rating.tick.text()}")
+  }
+
+  for fact in facts { expect Condition.parse(fact).is_met_by(row) }
+}

@@ -34,7 +34,7 @@ fn comes_before(a: Cell, b: Cell, descending: Bool) -> Bool {
 fn is_less(a: Cell, b: Cell) -> Bool {
   match (a, b) {
     (:text(left), :text(right)) => left < right
-    (:number(left), :number(right)) => left.compare(right) < 0
+    (:number(left), :number(right)) => left < right
     (:flag(left), :flag(right)) => left < right
     else => panic("a field's values are all of one kind")
   }

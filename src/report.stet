@@ -1,5 +1,5 @@
 // The fields of the report, and how it's printed.
-import decimal { Unbounded }
+import decimal { Places }
 import unicode
 import ./review { Row }
 
@@ -20,7 +20,12 @@ pub table Field | kind: Kind {
   unrated       | :flag
 }
 
-pub type Cell = blank | text(Text) | number(Unbounded) | flag(Bool)
+// Every number in the report is a whole count of hundred-millionths, which is how prices are kept.
+// So any two compare exactly, and by arithmetic that a proof can follow.
+pub type Cell = blank | text(Text) | number(units: i128) | flag(Bool)
+
+const max_places = 8
+const one = 100_000_000
 
 // A mistake in what a reviewer typed to pick or sort the rows.
 pub data BadRequest { message: Text }
@@ -35,26 +40,25 @@ pub fn Field.named(name: Str) -> Field {
 pub fn Field.cell(self, row: Row) -> Cell {
   match self {
     :instrument => :text(row.name)
-    :price => decimal_cell(row.price)
-    :days => whole_cell(row.day_count)
-    :average => decimal_cell(row.rating?.average)
-    :old_band => whole_cell(row.old_band)
-    :new_band => whole_cell(row.rating?.band)
-    :old_tick => decimal_cell(row.old_tick)
-    :new_tick => decimal_cell(row.rating?.tick)
+    :price => number_cell(row.price?.units, 1)
+    :days => number_cell(row.day_count, one)
+    :average => number_cell(row.rating?.average.units, one / 100)
+    :old_band => number_cell(row.old_band, one)
+    :new_band => number_cell(row.rating?.band, one)
+    :old_tick => number_cell(row.old_tick?.units, 1)
+    :new_tick => number_cell(row.rating?.tick.units, 1)
     :band_changed => :flag(row.rating?.band != row.old_band)
     :tick_changed => :flag(row.rating?.tick != row.old_tick)
     :unrated => :flag(row.rating is none)
   }
 }
 
-fn whole_cell(value: Int?) -> Cell {
-  if value is some(number) { :number(Unbounded.of_int(number)) } else { :blank }
+fn number_cell(count: Int?, units_each: Int) -> Cell {
+  if count is some(number) { :number(i128(number) * units_each) } else { :blank }
 }
 
-fn decimal_cell<D: Decimal>(value: D?) -> Cell {
-  if value is some(number) { :number(Unbounded.of(number)) } else { :blank }
-}
+// Returns a cell's number with all of its decimal places.
+pub fn number_text(units: i128) -> Text { decimal.text(units, max_places) }
 
 // Returns the report as a table, with a line of headings.
 pub fn render(rows: [Row]) -> Text {
@@ -65,8 +69,7 @@ pub fn render(rows: [Row]) -> Text {
     cells = rows.map(row => field.cell(row))
 
     // A column's numbers all get as many places as the longest needs, so that they line up.
-    places =
-      cells.map(cell => if cell is :number(number) { number.size().1 } else { 0 }).max() else 0
+    places = cells.map(places_needed).max() else 0
     for at, cell in cells { lines[at + 1].push(show(field, cell, places)) }
   }
 
@@ -77,15 +80,20 @@ pub fn render(rows: [Row]) -> Text {
   }))
 }
 
-fn show(field: Field, cell: Cell, places: Int) -> Text {
+fn places_needed(cell: Cell) -> Places {
+  :number(units) = cell else return 0
+  for places in 0..max_places {
+    if units % 10.pow(max_places - places) == 0 { return places }
+  }
+
+  max_places
+}
+
+fn show(field: Field, cell: Cell, places: Places) -> Text {
   match cell {
     :blank => if field is :new_band { "unrated" } else { "-" }
     :text(text) => text
     :flag(flag) => "{flag}"
-    :number(number) => {
-      own_places = number.size().1
-      point = if own_places == 0 and places > 0 { "." } else { "" }
-      "{number}{point}{"0".repeat(places - own_places)}"
-    }
+    :number(units) => decimal.text(units / 10.pow(max_places - places), places)
   }
 }
