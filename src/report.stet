@@ -37,7 +37,39 @@ pub fn Field.named(name: Str) -> Field {
   }
 }
 
+// Whether the cell has `count` units of the given decimal place, or is blank if there's no count.
+pub spec fn Cell.holds(self, count: Int?, places: Places) -> Bool {
+  if count is some(number) {
+    self is :number(units) and units * 10.power(places) == number * 100_000_000
+  } else {
+    self is :blank
+  }
+}
+
+pub spec fn Cell.fits(self, kind: Kind) -> Bool {
+  match kind {
+    :text => self is :text(_)
+    :number => self is :number(_) | :blank
+    :flag => self is :flag(_)
+  }
+}
+
+// Returns what's printed, picked and sorted for this field of the row.
 pub fn Field.cell(self, row: Row) -> Cell {
+  claim never panics
+  claim result.fits(@kind)
+  claim match self {
+    :instrument => result is :text(name) and name == row.name
+    :price => result.holds(row.price?.units, places: 8)
+    :days => result.holds(row.day_count, places: 0)
+    :average => result.holds(row.rating?.average.units, places: 2)
+    :old_band => result.holds(row.old_band, places: 0)
+    :new_band => result.holds(row.rating?.band, places: 0)
+    :old_tick => result.holds(row.old_tick?.units, places: 8)
+    :new_tick => result.holds(row.rating?.tick.units, places: 8)
+    :band_changed | :tick_changed | :unrated => true  // See flags_agree_with_the_columns.
+  }
+
   match self {
     :instrument => :text(row.name)
     :price => number_cell(row.price?.units, 1)
@@ -51,6 +83,14 @@ pub fn Field.cell(self, row: Row) -> Cell {
     :tick_changed => :flag(row.rating?.tick != row.old_tick)
     :unrated => :flag(row.rating is none)
   }
+}
+
+// A flag never hides a change that the report's columns show, nor reports one that they don't.
+pub proof fn flags_agree_with_the_columns(row: Row) {
+  claim Field.band_changed.cell(row) == :flag(Field.old_band.cell(row) != Field.new_band.cell(row))
+  claim Field.tick_changed.cell(row) == :flag(Field.old_tick.cell(row) != Field.new_tick.cell(row))
+  claim Field.unrated.cell(row) == :flag(Field.new_band.cell(row) is :blank)
+  claim Field.unrated.cell(row) == :flag(Field.new_tick.cell(row) is :blank)
 }
 
 fn number_cell(count: Int?, units_each: Int) -> Cell {
