@@ -8,6 +8,10 @@ import ./review { Row }
 pub type Condition { filter: Filter }
 
 pub fn Condition.parse(text: Str) -> Condition {
+  claim if succeeds {
+    filters.parse(text) returns typed and identical(result.filter, typed)
+  }
+
   filter = filters.parse(text) catch e { fail BadRequest { message: e.public_message() } }
   if filter.paths() is none {
     fail BadRequest { message: "it's nested too deeply, or has a ^" }
@@ -72,6 +76,13 @@ pub fn Condition.is_met_by(self, row: Row) -> Bool {
 }
 
 fn value_of(field: Field, row: Row) -> Value {
+  claim match field.cell(row) {
+    :blank => result is :null
+    :text(text) => result is :text(seen) and seen == text
+    :number(_) => result is :decimal(_)
+    :flag(flag) => result is :bool(seen) and seen == flag
+  }
+
   match field.cell(row) {
     :blank => :null
     :text(text) => :text(text)
@@ -81,7 +92,18 @@ fn value_of(field: Field, row: Row) -> Value {
   }
 }
 
+pub spec fn meets_all(row: Row, conditions: [Condition]) -> Bool {
+  every condition in conditions { condition.is_met_by(row) }
+}
+
 // Returns the rows that meet all of the conditions.
 pub fn select(rows: [Row], conditions: [Condition]) -> List<Row> {
+  claim result == rows.filter(row => meets_all(row, conditions))
+
+  // No row is hidden from a reviewer who asked for it, none is shown twice, and no other is shown.
+  claim every row in rows + result {
+    result.count_of(row) == if meets_all(row, conditions) { rows.count_of(row) } else { 0 }
+  }
+
   rows.filter(row => conditions.all(condition => condition.is_met_by(row)))
 }
