@@ -31,6 +31,9 @@ const one = 100_000_000
 pub data BadRequest { message: Text }
 
 pub fn Field.named(name: Str) -> Field {
+  claim succeeds == Field.all.any(field => field.name == name)
+  claim if succeeds { result.name == name }
+
   Field.from_name(name) else fail BadRequest {
     message: "there's no field named {name}. The fields are "
       + Field.all.map(field => field.name).join(", "),
