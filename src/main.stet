@@ -4,9 +4,10 @@ import io
 import system
 import ./conditions { Condition }
 import ./input
-import ./ordering
+import ./ordering { SortKey }
 import ./report
-import ./review
+import ./review { Instrument, Row }
+import ./tick_table { TickTable }
 
 // Gives each instrument a liquidity band and a tick size, and prints them beside the old ones.
 data Options {
@@ -36,7 +37,50 @@ fn read_file<T: Owned>(file: cli.File, parse: fn(Str) -> T fails input.Mistake) 
   }
 }
 
+// The reviews of the instruments that meet every condition, in the file's order.
+spec fn wanted_rows(instruments: [Instrument], ticks: TickTable, wanted: [Condition]) -> [Row] {
+  instruments
+    .map(instrument => review.review(instrument, ticks))
+    .filter(row => conditions.meets_all(row, wanted))
+}
+
+fn report_rows(
+  instruments: [Instrument],
+  ticks: TickTable,
+  wanted: [Condition],
+  sort_keys: [SortKey],
+) -> List<Row> {
+  claim is_permutation(result, wanted_rows(instruments, ticks, wanted))
+  claim ordering.is_in_order(result, wanted_rows(instruments, ticks, wanted), sort_keys)
+
+  reviewed = instruments.map(instrument => review.review(instrument, ticks))
+  var rows = conditions.select(reviewed, wanted)
+  ordering.sort(edit rows, sort_keys)
+  rows
+}
+
 fn run(options: Options) {
+  // Nothing is printed unless every condition, the sort order and both files have been accepted.
+  claim never uses Stdout except [io.with_stdout]
+  claim before io.with_stdout(_) {
+    input.read_table returned _
+      and input.read_instruments returned _
+      and not Condition.parse failed _
+      and not ordering.parse failed _
+  }
+
+  // The report is of the files that were read, and all of it is printed.
+  claim before report_rows(reviewed, used, _, _) {
+    (any input.read_instruments returned listed { listed == reviewed })
+      and any input.read_table returned given { given.rows == used.rows }
+  }
+
+  claim if succeeds {
+    any report_rows returned rows {
+      any report.render(shown) returned text { shown == rows and io.printed() == text.bytes }
+    }
+  }
+
   wanted = options.conditions.map(text => Condition.parse(text)) catch e {
     fail Failure { exit_code: 2, message: "--where: {e.message}" }
   }
@@ -47,15 +91,16 @@ fn run(options: Options) {
 
   ticks = read_file(options.ticks, input.read_table)
   instruments = read_file(options.instruments, input.read_instruments)
-  reviewed = instruments.map(instrument => review.review(instrument, ticks))
-  var rows = conditions.select(reviewed, wanted)
-  ordering.sort(edit rows, sort_keys)
+  rows = report_rows(instruments, ticks, wanted, sort_keys)
   io.with_stdout(print => print(report.render(rows))) catch e {
     fail Failure { exit_code: 3, message: "the report is incomplete: {e.text()}" }
   }
 }
 
 fn main() -> u8 {
+  // A review that was stopped, or whose report was lost, never exits with 0.
+  claim if run called { (result == 0) == (run returned _) }
+
   options = cli.read<Options>("tick-review") catch e { return cli.report(e) }
   run(options) catch e {
     return io.report(e.exit_code, "tick-review: {system.unquoted_line(e.message)}")
