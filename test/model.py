@@ -1,32 +1,104 @@
 #!/usr/bin/env python3
 """Compares $PROGRAM's whole report with a plain model of the spec, in exact fractions.
 
-It tries many small random reviews, whose averages and prices often fall on a boundary, and then
-a quarter for a large venue.
+It tries many small random reviews, whose averages and prices often fall on a boundary, each with
+random conditions and a random sort order. Then it tries a quarter for a large venue.
 """
 import datetime
+import functools
+import operator
 import os
 import random
+import re
 import subprocess
 from fractions import Fraction
 
 FIELDS = "instrument price days average old_band new_band old_tick new_tick".split()
+FLAGS = "band_changed tick_changed unrated".split()
 BOUNDARIES = "0.0001 0.1 1 2.5 10 100 50000".split()
 PRICES = BOUNDARIES + "0 0.09999999 0.10000001 99.99999999 100.00 90000000000".split()
 TICKS = "0.00000001 0.005 0.01 0.5 20".split()
-
-# Each condition as it's typed, and what it means.
-CONDITIONS = {
-    "true": lambda row: True,
-    "band_changed and price > 100": lambda row: row["old_band"] != row["new_band"]
-    and row["price"] is not None
-    and row["price"] > 100,
-    "unrated or not tick_changed": lambda row: row["days"] == 0
-    or row["old_tick"] == row["new_tick"],
-    "average >= 2.5": lambda row: row["days"] > 0 and row["average"] >= Fraction(5, 2),
-}
+NAMES = "a A ab AB aB abc b Ba Z _ é É".split()
+PATTERNS = NAMES + "a% %b %B% _b% __ %1 %".split()
+NUMBERS = PRICES + TICKS + "-1 2 3 3.33 3.333 4 9.5 900 0.000000011".split()
 
 rng = random.Random(1)
+
+
+def fold(text):
+    """Lowers the case of ASCII letters only."""
+    return text.encode().lower().decode()
+
+
+def is_like(text, pattern):
+    parts = [{"%": ".*", "_": "."}.get(char, re.escape(char)) for char in fold(pattern)]
+    return re.fullmatch("".join(parts), fold(text)) is not None
+
+
+ORDER_TESTS = {
+    "=": operator.eq,
+    "<": operator.lt,
+    "<=": operator.le,
+    ">": operator.gt,
+    ">=": operator.ge,
+}
+TEXT_TESTS = {
+    "contains": lambda text, part: fold(part) in fold(text),
+    "starts_with": lambda text, start: fold(text).startswith(fold(start)),
+    "like": is_like,
+}
+
+
+# Each of the next four functions returns something as it's typed, and what it means for a row.
+def random_value(field):
+    if field == "instrument":
+        text = rng.choice(PATTERNS)
+        return f'"{text}"', lambda row: text
+    if field in FLAGS:
+        word = rng.choice(["true", "false"])
+        return word, lambda row: word == "true"
+    digits = rng.choice(NUMBERS)
+    return digits, lambda row: Fraction(digits)
+
+
+def random_operand(field):
+    if field == "instrument" or rng.random() < 0.7:
+        return random_value(field)
+    other = rng.choice(FLAGS if field in FLAGS else FIELDS[1:])
+    return other, lambda row: row[other]
+
+
+def random_comparison():
+    field = rng.choice(FIELDS + FLAGS + ["instrument"] * 4)
+    tests = {**ORDER_TESTS, **TEXT_TESTS} if field == "instrument" else ORDER_TESTS
+    word = rng.choice(list(tests) + ["in", "null"])
+    opposites = {"=": "!=", "in": "not in", **{name: "not " + name for name in TEXT_TESTS}}
+    if word == "null":
+        word, typed, holds = "=", "null", lambda row: row[field] is None
+    elif word == "in":
+        values = [random_value(field) for _ in range(rng.randrange(5))]
+        typed = "(" + ", ".join(text for text, _ in values) + ")"
+        holds = lambda row: any(row[field] == value(row) for _, value in values)
+    else:
+        typed, value = random_operand(field)
+        holds = lambda row: None not in (row[field], value(row)) and tests[word](
+            row[field], value(row)
+        )
+    if word in opposites and rng.random() < 0.4:
+        return f"{field} {opposites[word]} {typed}", lambda row: not holds(row)
+    return f"{field} {word} {typed}", holds
+
+
+def random_condition(depth=2):
+    if depth == 0 or rng.random() < 0.5:
+        flag = rng.choice(FLAGS)
+        return (flag, lambda row: row[flag]) if rng.random() < 0.15 else random_comparison()
+    (a, first), (b, second), (c, third) = (random_condition(depth - 1) for _ in range(3))
+    return rng.choice([
+        (f"({a} and {b})", lambda row: first(row) and second(row)),
+        (f"({a} or {b})", lambda row: first(row) or second(row)),
+        (f"(not {a} or {b} and {c})", lambda row: not first(row) or second(row) and third(row)),
+    ])
 
 
 def random_table():
@@ -41,13 +113,13 @@ def random_table():
     return rows
 
 
-def random_instrument(number, day_count):
+def random_instrument(name, day_count):
     usual = rng.choice([1, 3, 10, 900])
     days = rng.choices(["", "0", "n/a"] + [str(usual + n) for n in (-1, 0, 1, 7)], k=day_count)
     price = rng.choice(PRICES)
     if rng.random() < 0.1:
         days, price = ["n/a"] * day_count, rng.choice([price, ""])
-    return [f"X{number}", price, rng.choice(["", "1", "2", "3"]), rng.choice([""] + TICKS)] + days
+    return [name, price, rng.choice(["", "1", "2", "3"]), rng.choice([""] + TICKS)] + days
 
 
 def number(text):
@@ -65,18 +137,29 @@ def review(instrument, table):
         band = max(b for b, threshold, _, _ in table if threshold <= average)
         _, tick = max((start, t) for b, _, start, t in table if b == band and start <= price)
     values = [name, price, len(trades), shown_average, number(old_band), band, number(old_tick), tick]
-    return dict(zip(FIELDS, values))
+    flags = [band != number(old_band), tick != number(old_tick), not trades]
+    return dict(zip(FIELDS + FLAGS, values + flags))
+
+
+def compare(a, b, order):
+    for field, sign in order:
+        if a[field] != b[field]:
+            if a[field] is None or b[field] is None:
+                return 1 if a[field] is None else -1
+            return sign if a[field] > b[field] else -sign
+    return 0
 
 
 def write_csv(path, rows):
-    with open(path, "w") as file:
+    with open(path, "w", encoding="utf-8") as file:
         file.writelines(",".join(row) + "\n" for row in rows)
 
 
-def check(instrument_count, day_count, condition, order):
-    """`order` lists the numeric fields to sort by, each with 1, or -1 for descending."""
+def check(instrument_count, day_count, conditions, order):
+    """`order` lists the fields to sort by, each with 1, or -1 for descending."""
     table = random_table()
-    instruments = [random_instrument(n, day_count) for n in range(instrument_count)]
+    names = NAMES + [f"{rng.choice(NAMES)}{n}" for n in range(instrument_count)]
+    instruments = [random_instrument(name, day_count) for name in rng.sample(names, instrument_count)]
     dates = [str(datetime.date(2026, 10, 1) + datetime.timedelta(n)) for n in range(day_count)]
     write_csv("table.csv", [["band", "min_trades", "min_price", "tick"]] + table)
     write_csv("in.csv", [["instrument", "price", "old_band", "old_tick"] + dates] + instruments)
@@ -84,23 +167,39 @@ def check(instrument_count, day_count, condition, order):
     exact_table = [[Fraction(cell) for cell in row] for row in table]
     rows = (review(instrument, exact_table) for instrument in instruments)
     expected = sorted(
-        filter(CONDITIONS[condition], rows),
-        key=lambda row: [(1, 0) if row[f] is None else (0, sign * row[f]) for f, sign in order],
+        (row for row in rows if all(holds(row) for _, holds in conditions)),
+        key=functools.cmp_to_key(lambda a, b: compare(a, b, order)),
     )
 
     sort = ",".join(field if sign > 0 else "-" + field for field, sign in order)
-    command = [os.environ["PROGRAM"], "in.csv", "table.csv", "--where", condition, "--sort", sort]
-    heading, *lines = subprocess.check_output(command, text=True).splitlines()
+    command = [os.environ["PROGRAM"], "in.csv", "table.csv", "--sort", sort]
+    for typed, _ in conditions:
+        command += ["--where", typed]
+    heading, *lines = subprocess.check_output(command, encoding="utf-8").splitlines()
     assert heading.split() == FIELDS, heading
     assert len(lines) == len(expected), (command, len(lines), len(expected))
     for line, row in zip(lines, expected):
         name, *cells = line.split()
-        assert [name] + [number(cell) for cell in cells] == list(row.values()), (command, line, row)
+        shown = [name] + [number(cell) for cell in cells]
+        assert shown == [row[field] for field in FIELDS], (command, line, row)
         assert ("unrated" in cells) == (row["days"] == 0), line
 
 
-for _ in range(300):
-    order = [(field, rng.choice([1, -1])) for field in rng.sample(FIELDS[1:], rng.randrange(4))]
-    check(rng.randrange(40), rng.randrange(7), rng.choice(list(CONDITIONS)), order)
+# The spec's own example, and others that reviewers are likely to type.
+USUAL_CONDITIONS = [
+    ("true", lambda row: True),
+    ("band_changed and price > 100", lambda row: row["band_changed"] and (row["price"] or 0) > 100),
+    ("unrated or not tick_changed", lambda row: row["unrated"] or not row["tick_changed"]),
+    ("average >= 2.5", lambda row: row["days"] > 0 and row["average"] >= Fraction(5, 2)),
+]
 
-check(50_000, 92, "true", [("new_band", 1), ("price", -1)])
+for run in range(1200):
+    fields = rng.sample(FIELDS + FLAGS, rng.randrange(4))
+    order = [(field, rng.choice([1, -1])) for field in fields]
+    if run < 300:
+        conditions = [rng.choice(USUAL_CONDITIONS)]
+    else:
+        conditions = [random_condition() for _ in range(rng.choice([1, 1, 1, 2, 3]))]
+    check(rng.randrange(40), rng.randrange(7), conditions, order)
+
+check(50_000, 92, USUAL_CONDITIONS[:1], [("new_band", 1), ("price", -1)])
