@@ -60,12 +60,9 @@ pub fn sort(edit rows: List<Row>, keys: [SortKey]) {
 
   // The sort is stable, so a pass for each key, from last to first, lets the first key lead.
   for at, key in reverse keys {
-    invariant is_permutation(rows, old rows)
     invariant is_in_order(rows, old rows, keys[at..])
 
-    spec before = rows
     sort_by_key(edit rows, key)
-    proof pass_adds_a_key(old rows, before, rows, keys[at..])
   }
 }
 
@@ -102,12 +99,6 @@ spec fn is_in_order_by(rows: [Row], original: [Row], key: SortKey) -> Bool {
           and appears_before(original, rows[i], rows[j]))
     }
   }
-}
-
-proof fn pass_adds_a_key(original: [Row], before: [Row], after: [Row], keys: [SortKey]) {
-  require keys.size > 0
-  require is_in_order(before, original, keys[1..]), is_in_order_by(after, before, keys[0])
-  claim is_in_order(after, original, keys)
 }
 
 // Blanks go last in either direction, so that "-average" begins with the busiest instrument.

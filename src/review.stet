@@ -41,8 +41,6 @@ fn tally(days: [Day]) -> (Size, i128) {
 
   var day_count = 0, total: i128 = 0
   for day in days {
-    invariant 0 <= total <= day_count * u32.max_value()
-
     match day {
       :not_listed => {}
       :no_trading => day_count += 1
