@@ -10,6 +10,9 @@
   come from the row for a band. Its old band and tick are still printed.
 - **Has a band "changed" if there's none on one side?** Here it has, so that a reviewer who asks for
   changes sees new listings, and instruments that lost their rating. The same goes for ticks.
+- **Should a file have to show that it's complete?** One that's cut off between rows, or inside its
+  last cell, can still be valid CSV, and is then reviewed as it stands. That's a limit on rule 7.
+  Requiring a final line break would catch the second kind, but refuse some spreadsheets' files.
 
 ## Rules that must always hold
 1. An instrument with more average daily trades never gets a lower band than one with fewer.
@@ -33,7 +36,8 @@
 - The period is exactly the file's date columns. Nothing checks them against a calendar, and a file
   with none leaves every instrument unrated.
 - A day may have up to 4,294,967,295 trades. A price may be 0 but not negative, and a tick must be
-  above 0. A number with too many decimal places is refused, and never rounded.
+  above 0. A number with too many decimal places is refused, and never rounded, unless the extra
+  places are all zeros.
 - An old band or tick needn't be in today's table.
 - A condition that names an unknown field, or compares values of different kinds, is refused even
   if no row would reach that part of it.

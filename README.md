@@ -55,7 +55,10 @@ true or false. `average` is rounded down to 2 places, and conditions see it as i
     new_band < old_band or (tick_changed and not band_changed)
     new_band in (1, 2) and average >= 9.5
     instrument = "ALDER" or instrument starts_with "b" or instrument contains "ch"
+    instrument like "_a%" and old_band not in (1, 2)
     old_band = null
+
+In a `like`, `%` matches any run of characters, and `_` matches one.
 
 A missing value is `null`. It's never equal to, above or below anything, even another missing value,
 so `new_band != old_band` is true if both are missing. Use `band_changed`, which isn't.
@@ -64,20 +67,45 @@ so `new_band != old_band` is true if both are missing. Use `band_changed`, which
 values go last in either direction, and rows that tie stay in the file's order.
 
 ## What's proved, and what's tested
-Proved, for every table and instrument once they've been read:
+**The review** is proved for every table and instrument, once they've been read:
+- It always gives a row, with no crash or overflow, however many days and trades there are.
 - An instrument with more average daily trades never gets a lower band than one with fewer.
 - Its band is the highest whose threshold its exact average reaches. Days without trading count as
   zero in that average.
 - Its tick is from the table's row for that band and price, and a price on a boundary takes the row
   that starts there.
 - It's unrated if, and only if, it has no days in the period.
+
+**Reading** is proved in these parts:
+- A day's cell, less its spaces, means just what the table above says, and anything else is refused.
+- Every column but the four named ones is taken as a day. A row gets a day for each of the columns
+  that it's read with, from that column's cell.
+- There are as many instruments as rows read, and no two have the same name.
 - A table's rows are accepted if, and only if, they follow the rules above and no price range is
   given twice.
-- Sorting neither loses nor repeats a row.
 
-Only tested: reading the files, which rows a condition picks, the order that a sort gives, and
-printing the report. test/model.py compares whole reports with a separate model of the spec, for up
-to 50,000 instruments over 92 days.
+The rest of reading is only tested: splitting a file into rows and cells, checking its headings,
+reading names, prices, ticks, bands and thresholds, putting those parts together, and accepting
+every valid file.
 
-Checked at run time: that totals don't overflow, that a rated instrument has a price, and that a
-condition is true or false of each row.
+**The report's rows** are proved too:
+- Each field has the exact value that the review gave. `band_changed` and `tick_changed` are true
+  just when the old and new values differ, and `unrated` just when there's no new band or tick.
+- The report has every instrument that meets all the conditions, once, and no other. Whether a row
+  meets one condition is only tested.
+- Rows are in order of each sort field in turn, with missing values last and ties in the file's order.
+
+Reading the text of `--where` and `--sort`, and passing on what was read, are only tested. So is
+laying the rows out as text.
+
+**The command** is proved to print no report if a file, a condition or a sort order was refused.
+Once its options are accepted, it exits with 0 only if it has printed the whole report for the
+instruments and the table that it read. Which other code it exits with is only tested.
+
+Only the review is proved never to crash. Elsewhere these are checked at run time, and would end the
+run before it printed anything: that a row has a cell for each heading, that a condition isn't nested
+too deeply, can read a row's numbers and is true or false of it, that a field's values are all of one
+kind when they're sorted, and that a column needs no more than 8 decimal places.
+
+test/model.py compares whole reports with a separate model of the spec. It tries 1,200 small reviews
+with random tables, conditions and sort orders, and one of 50,000 instruments over 92 days.
