@@ -55,6 +55,21 @@ test "a mistake in either file stops the review, and nothing is printed" with sc
   })
 }
 
+test "stray quotes can't hide the instruments between them" with scenarios {
+  instruments = """
+    instrument,price,old_band,old_tick,2026-10-01
+    "ALDER,142.6,3,0.2,710
+    BIRCH,100,2,0.05,12
+    PIPE 5",8.35,3,0.002,95
+
+    """
+  problem = "line 2, column instrument: has a line break, perhaps from a stray quote"
+  with_tool(() => {
+    write_file("instruments.csv", instruments)
+    expect run_review() == refusal(1, "instruments.csv: {problem}")
+  })
+}
+
 test "a file that can't be read is reported" with scenarios {
   with_tool(() => {
     expect run_command("x table.csv") == refusal(2, "x: no such file or folder")
