@@ -107,3 +107,37 @@ test "a bad instrument is named by its line" {
   expect instruments_mistake(instrument_headings + "A,1,,,1")
     == "line 2: a row has a different number of cells than the header"
 }
+
+// Returns each text that typing one quote can make, before a character or over it.
+fn with_a_quote(text: Str) -> List<Text> {
+  var texts: List<Text> = ["{text}\""]
+  for at in 0..text.size {
+    texts.push("{text[..at]}\"{text[at..]}")
+    texts.push("{text[..at]}\"{text[at + 1..]}")
+  }
+
+  texts
+}
+
+fn with_two_quotes(text: Str) -> List<Text> {
+  with_a_quote(text).flat_map(quoted => with_a_quote(quoted))
+}
+
+test "wherever two quotes fall, each line is an instrument or the file is refused" {
+  (headings, rows) = each(
+    ("instrument,price,old_band,old_tick\n", "A,1,,\nB,2,,\nC,3,,\n"),
+    ("price,instrument,old_band,old_tick\n", "1,A,,\n2,B,,\n3,C,,\n"),
+    ("price,old_band,old_tick,instrument\n", "1,,,A\n2,,,B\n3,,,C\n"),
+  )
+  for quoted in with_two_quotes(rows) {
+    instruments = read_instruments(headings + quoted) catch _ { continue }
+    expect instruments.size == quoted.lines().size
+  }
+}
+
+test "wherever two quotes fall, each line is a row of the table or the file is refused" {
+  for quoted in with_two_quotes("1,0,0,1\n1,0,5,2\n1,0,9,3\n") {
+    ticks = read_table(table_headings + quoted) catch _ { continue }
+    expect ticks.rows.size == quoted.lines().size
+  }
+}
