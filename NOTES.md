@@ -28,6 +28,8 @@
 
 ## Other rules
 - A file with an unknown or repeated heading is refused, as is one that names an instrument twice.
+- A name with a line break is refused, even in quotes, since two stray quotes would otherwise make
+  one name of all the rows between them.
 - Only the first mistake is reported. The command line is checked first, then the table, and then
   the instruments.
 - Spaces around a cell are ignored, and so is the case of headings and of `n/a`.

@@ -84,6 +84,12 @@ pub fn read_instruments(text: Str) -> List<Instrument> {
     line = reader.line
     name = listing.instrument
     if name.is_empty() { fail Mistake.in_cell(line, "instrument", "is empty") }
+
+    // Two stray quotes make one cell of all the rows between them, and that would pass for a name.
+    if name.has('\n') or name.has('\r') {
+      fail Mistake.in_cell(line, "instrument", "has a line break, perhaps from a stray quote")
+    }
+
     if line_of.get(name) is some(earlier) {
       fail Mistake.in_cell(line, "instrument", "{name} is already on line {earlier}")
     }

@@ -108,6 +108,14 @@ test "a bad instrument is named by its line" {
     == "line 2: a row has a different number of cells than the header"
 }
 
+test "a quoted name may have commas and quotes, but no line break" {
+  expect read_instruments(instrument_headings + `"PIPE, 5""",1,,,1,1`)[0].name == `PIPE, 5"`
+
+  name = each("A\nB", "A\r\nB", "A\rB", "A\n", "\nA")
+  expect instruments_mistake(instrument_headings + "\"{name}\",1,,,1,1")
+    == "line 2, column instrument: has a line break, perhaps from a stray quote"
+}
+
 // Returns each text that typing one quote can make, before a character or over it.
 fn with_a_quote(text: Str) -> List<Text> {
   var texts: List<Text> = ["{text}\""]
