@@ -174,6 +174,18 @@ test "names that differ in case are different instruments, and sort by their byt
   })
 }
 
+test "a name that's pasted with a no-break space is still that name" with scenarios {
+  pasted = "instrument,price,old_band,old_tick\nALDER\u{a0},,,\n"
+  with_tool(() => {
+    write_file("instruments.csv", pasted)
+    expect printed_names(`-w 'instrument = "ALDER"'`) == "ALDER"
+
+    write_file("instruments.csv", pasted + "ALDER,,,\n")
+    expect run_review()
+      == refusal(1, "instruments.csv: line 3, column instrument: ALDER is already on line 2")
+  })
+}
+
 test "a missing value is null, and gaining or losing a band is a change" with scenarios {
   with_tool(() => {
     expect printed_names("-w band_changed") == "ALDER CEDAR LARCH ROWAN"
