@@ -1,3 +1,5 @@
+import unicode
+
 const table_headings = "band,min_trades,min_price,tick\n"
 
 // Returns what's wrong with a table, or "" if it's accepted.
@@ -147,5 +149,44 @@ test "wherever two quotes fall, each line is a row of the table or the file is r
   for quoted in with_two_quotes("1,0,0,1\n1,0,5,2\n1,0,9,3\n") {
     ticks = read_table(table_headings + quoted) catch _ { continue }
     expect ticks.rows.size == quoted.lines().size
+  }
+}
+
+// Returns the characters that leave no mark on a page, apart from those that end a line of CSV.
+fn unseen_chars() -> List<Char> {
+  var chars = List<Char>()
+  for property in ["White_Space", "Default_Ignorable_Code_Point"] {
+    ranges = unicode.property_ranges(property) else panic("Unicode has that property")
+    for ends in ranges.chunks(2) {
+      for code in ends[0]..=ends[1] {
+        chars.push(Char.of(u32(code)) else panic("it's a character"))
+      }
+    }
+  }
+
+  chars.filter(char => char is not '\n' | '\r')
+}
+
+test "what can't be seen around a name doesn't make it another name, or a name at all" {
+  for pad in unseen_chars() {
+    padded = instrument_headings + "{pad} {pad}É b{pad} {pad},1,,,1,1\n"
+    expect read_instruments(padded)[0].name == "É b"
+    expect instruments_mistake(padded + "É b,1,,,1,1")
+      == "line 3, column instrument: É b is already on line 2"
+    expect instruments_mistake(instrument_headings + "{pad},1,,,1,1")
+      == "line 2, column instrument: is empty"
+  }
+}
+
+test "what can't be seen around any cell is ignored or refused, and never changes its meaning" {
+  cells: List<Text> = ["A", "1.5", "2", "0.01", "", "n/a"]
+  plain = read_instruments(instrument_headings + cells.join(","))
+  for pad in unseen_chars() {
+    for at, cell in cells {
+      var padded = copy cells
+      padded[at] = "{pad}{cell}{pad}"
+      instruments = read_instruments(instrument_headings + padded.join(",")) catch _ { continue }
+      expect instruments == plain
+    }
   }
 }
