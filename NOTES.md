@@ -32,9 +32,11 @@
   one name of all the rows between them.
 - Only the first mistake is reported. The command line is checked first, then the table, and then
   the instruments.
-- Spaces around a cell are ignored, and so is the case of headings and of `n/a`.
-- Instruments' names are compared and sorted byte by byte, so `abc` and `ABC` are two instruments.
-  In a condition, `contains`, `starts_with` and `like` ignore the case of ASCII letters.
+- Spaces and tabs around a cell are ignored, and so is the case of headings and of `n/a`.
+- No-break spaces, other Unicode spaces and invisible characters are dropped from the ends of a name.
+  Any other cell that has one is refused.
+- Names are then compared and sorted byte by byte, so `abc` and `ABC` are two instruments. In a
+  condition, `contains`, `starts_with` and `like` ignore the case of ASCII letters.
 - The period is exactly the file's date columns. Nothing checks them against a calendar, and a file
   with none leaves every instrument unrated.
 - A day may have up to 4,294,967,295 trades. A price may be 0 but not negative, and a tick must be

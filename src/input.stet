@@ -4,6 +4,7 @@
 // mistyped from every average, or pass over an upper limit that the table's author relied on.
 import csv
 import time
+import unicode
 import ./review { Day, Instrument }
 import ./tick_table { Band, Flaw, Price, TableRow, Tick, TickTable }
 
@@ -82,27 +83,37 @@ pub fn read_instruments(text: Str) -> List<Instrument> {
     invariant instruments.all_distinct(instrument => instrument.name)
 
     line = reader.line
-    name = listing.instrument
-    if name.is_empty() { fail Mistake.in_cell(line, "instrument", "is empty") }
-
-    // Two stray quotes make one cell of all the rows between them, and that would pass for a name.
-    if name.has('\n') or name.has('\r') {
-      fail Mistake.in_cell(line, "instrument", "has a line break, perhaps from a stray quote")
-    }
-
+    name = read_name(listing.instrument, line)
     if line_of.get(name) is some(earlier) {
       fail Mistake.in_cell(line, "instrument", "{name} is already on line {earlier}")
     }
 
     line_of[name] = line
-    instruments.push(read_instrument(listing, reader, day_columns))
+    instruments.push(read_instrument(name, listing, reader, day_columns))
   }
 
   instruments
 }
 
+fn read_name(cell: Str, line: Int) -> Str {
+  // Two stray quotes make one cell of all the rows between them, and that would pass for a name.
+  if cell.has('\n') or cell.has('\r') {
+    fail Mistake.in_cell(line, "instrument", "has a line break, perhaps from a stray quote")
+  }
+
+  // A pasted name may bring a no-break space or a zero-width character, which nobody can see.
+  name = unicode.trim_where(cell, char => char.is_space() or unicode.is_default_ignorable(char))
+  if name.is_empty() { fail Mistake.in_cell(line, "instrument", "is empty") }
+  name
+}
+
 // Adds the days in the reader's current row to that row's listing.
-fn read_instrument(listing: Listing, reader: csv.Reader, day_columns: [Int]) -> Instrument {
+fn read_instrument(
+  name: Str,
+  listing: Listing,
+  reader: csv.Reader,
+  day_columns: [Int],
+) -> Instrument {
   claim if every at in day_columns { 0 <= at < reader.row.size } {
     succeeds == every at in day_columns {
       read_day(reader.row[at].trim()) is some(day)
@@ -111,7 +122,7 @@ fn read_instrument(listing: Listing, reader: csv.Reader, day_columns: [Int]) -> 
   }
 
   claim if succeeds {
-    result.name == listing.instrument
+    result.name == name
       and result.price == listing.price
       and result.old_band == listing.old_band
       and result.old_tick == listing.old_tick
@@ -132,7 +143,7 @@ fn read_instrument(listing: Listing, reader: csv.Reader, day_columns: [Int]) -> 
   }
 
   Instrument {
-    name: listing.instrument,
+    name,
     price: listing.price,
     old_band: listing.old_band,
     old_tick: listing.old_tick,
