@@ -98,8 +98,8 @@ fn run(options: Options) {
 }
 
 fn main() -> u8 {
-  // A review that was stopped, or whose report was lost, never exits with 0.
-  claim if run called { (result == 0) == (run returned _) }
+  // A review that was skipped or stopped, or whose report was lost, never exits with 0.
+  claim if not cli.read failed _ { (result == 0) == (run returned _) }
 
   options = cli.read<Options>("tick-review") catch e { return cli.report(e) }
   run(options) catch e {
