@@ -12,7 +12,18 @@
   changes sees new listings, and instruments that lost their rating. The same goes for ticks.
 - **Should a file have to show that it's complete?** One that's cut off between rows, or inside its
   last cell, can still be valid CSV, and is then reviewed as it stands. That's a limit on rule 7.
-  Requiring a final line break would catch the second kind, but refuse some spreadsheets' files.
+  Without its last line, examples/table.csv gives ALDER a tick of 0.01 in place of 0.1. Requiring a
+  final line break would catch a cut inside a cell, but refuse some spreadsheets' files. Catching a
+  cut between rows needs a row count or a closing line.
+- **Should the reviewer state the period?** Here it's exactly the file's date columns, and nothing
+  checks them against a calendar. A missing column shifts the averages without warning, and a file
+  with none leaves every instrument unrated. A list of the trading days would catch both.
+- **Should conditions and sorting use the exact average?** Here they use the printed one, which is
+  rounded down. So `average > 9.76` misses an instrument with 625 trades in 64 days (9.765625).
+  With the exact one, `average = 9.76` would miss a row that shows 9.76. Bands aren't affected.
+- **Are names that look alike one instrument?** Here they're two if any byte inside them differs, as
+  with a no-break space between words, or an accent that's typed as a separate character. The
+  alternative is to refuse a file that has both.
 
 ## Rules that must always hold
 1. An instrument with more average daily trades never gets a lower band than one with fewer.
@@ -33,12 +44,10 @@
 - Only the first mistake is reported. The command line is checked first, then the table, and then
   the instruments.
 - Spaces and tabs around a cell are ignored, and so is the case of headings and of `n/a`.
-- No-break spaces, other Unicode spaces and invisible characters are dropped from the ends of a name.
-  Any other cell that has one is refused.
+- Unicode spaces, such as no-break ones, and invisible characters are dropped from the ends of a
+  name. Any other cell that has one is refused.
 - Names are then compared and sorted byte by byte, so `abc` and `ABC` are two instruments. In a
   condition, `contains`, `starts_with` and `like` ignore the case of ASCII letters.
-- The period is exactly the file's date columns. Nothing checks them against a calendar, and a file
-  with none leaves every instrument unrated.
 - A day may have up to 4,294,967,295 trades. A price may be 0 but not negative, and a tick must be
   above 0. A number with too many decimal places is refused, and never rounded, unless the extra
   places are all zeros.

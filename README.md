@@ -22,10 +22,13 @@ Build it with `stet build`, which writes tmp/main. The files in examples/ are ma
     ALDER       142.6     4   693.75         3         4       0.2       0.1
 
 It exits with 1 for a mistake in a file, 2 for a mistake on the command line or a file that it can't
-read as UTF-8 text, and 3 if the report couldn't be written.
+read as UTF-8 text, and 3 if the report couldn't be written. If a pipe's reader stops early, as
+`head` does, it ends quietly with 141.
 
 ## The files
-Both are CSV with a line of headings, and their columns may be in any order.
+Both are CSV with a line of headings, and their columns may be in any order. Check that they're
+complete: the command can't tell if a day's column or a file's last rows are missing, or if its last
+cell is cut short, and may then give wrong bands and ticks without warning.
 
 **The instruments** have a row each, with `instrument`, `price`, `old_band`, `old_tick`, and a column
 for each of the venue's trading days in the period, headed by its date, such as `2026-10-01`.
