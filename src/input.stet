@@ -1,10 +1,11 @@
-// Reads the two CSV files: the tick table and the instruments.
+// Reads the CSV files: the tick table, the calendar and the instruments.
 //
-// Both refuse a column that they don't know. Ignoring one would drop a day whose heading is
+// They all refuse a column that they don't know. Ignoring one would drop a day whose heading is
 // mistyped from every average, or pass over an upper limit that the table's author relied on.
 import csv
-import time
+import time { Date }
 import unicode
+import ./calendar { Calendar }
 import ./review { Day, Instrument }
 import ./tick_table { Band, Flaw, Price, TableRow, Tick, TickTable }
 
@@ -32,6 +33,12 @@ fn open(text: Str, required: [Text]) -> csv.Reader {
   reader
 }
 
+fn refuse_unknown(headings: [Text], known: [Text]) {
+  if headings.first_where(name => not known.has(name)) is some(unknown) {
+    fail Mistake { message: "the heading \"{unknown}\" isn't one of {known.join(", ")}" }
+  }
+}
+
 // Returns none after the last row.
 fn next_record<T: csv.Csv + Owned>(edit reader: csv.Reader) -> T? {
   has_row = reader.next() catch e { fail Mistake.of_syntax(e) }
@@ -42,9 +49,7 @@ fn next_record<T: csv.Csv + Owned>(edit reader: csv.Reader) -> T? {
 pub fn read_table(text: Str) -> TickTable {
   columns = csv.column_names<TableRow>()
   var reader = open(text, columns)
-  if reader.names.first_where(name => not columns.has(name)) is some(unknown) {
-    fail Mistake { message: "the heading \"{unknown}\" isn't one of {columns.join(", ")}" }
-  }
+  refuse_unknown(reader.names, columns)
 
   var rows = List<TableRow>()
   while next_record<TableRow>(edit reader) is some(row) { rows.push(row) }
@@ -61,6 +66,27 @@ fn describe(flaw: Flaw) -> Text {
     :no_band_from_zero => "the lowest band must have min_trades 0"
     :no_range_from_zero(band) => "band {band} needs a row with min_price 0"
   }
+}
+
+data CalendarRow { date: Date }
+
+CalendarRow is csv.Csv
+
+pub fn read_calendar(text: Str) -> Calendar {
+  columns = csv.column_names<CalendarRow>()
+  var reader = open(text, columns)
+  refuse_unknown(reader.names, columns)
+
+  var line_of = Map<Date, Int>()
+  while next_record<CalendarRow>(edit reader) is some(row) {
+    if line_of.get(row.date) is some(earlier) {
+      fail Mistake.in_cell(reader.line, "date", "{row.date} is already on line {earlier}")
+    }
+
+    line_of[row.date] = reader.line
+  }
+
+  Calendar.of(line_of) else fail Mistake { message: "the calendar has no dates" }
 }
 
 // The columns of the instruments file, apart from its days.
@@ -165,7 +191,7 @@ fn find_day_columns(headings: [Text]) -> List<Int> {
   var day_columns = List<Int>()
   for at, heading in headings {
     if named.has(heading) { continue }
-    if time.Date.read(heading) is none {
+    if Date.read(heading) is none {
       fail Mistake {
         message: "the heading \"{heading}\" isn't a date such as 2026-10-01, or one of "
           + named.join(", "),

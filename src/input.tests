@@ -190,3 +190,35 @@ test "what can't be seen around any cell is ignored or refused, and never change
     }
   }
 }
+
+// Returns what's wrong with a calendar, or "" if it's accepted.
+fn calendar_mistake(text: Str) -> Text {
+  _ = read_calendar(text) catch e { return e.message }
+  ""
+}
+
+test "a calendar's dates may be in any order" {
+  days = read_calendar("\u{feff} Date \r\n2026-11-01\r\n\r\n 2027-01-01\t\r\n\"2026-10-31\"")
+  expect days.dates.map(date => "{date}") == ["2026-10-31", "2026-11-01", "2027-01-01"]
+  expect days.dates.map(date => days.line(date)) == [5, 2, 4]
+}
+
+test "a calendar has one column, and at least one date, but none twice" {
+  expect calendar_mistake("") == "there's no column named date"
+  expect calendar_mistake("2026-10-01\n") == "there's no column named date"
+  expect calendar_mistake("date,open\n") == `the heading "open" isn't one of date`
+  expect calendar_mistake("date\n") == "the calendar has no dates"
+  expect calendar_mistake("date\n2026-10-01\n2026-10-02\n 2026-10-01\n")
+    == "line 4, column date: 2026-10-01 is already on line 2"
+}
+
+const bad_dates: List<Text> = [
+  "2026-02-29", "2026-10-1", "20261001", "20000", "1/10/2026", "2026-10-01T09:00", "n/a",
+]
+
+const date_rule = "must be a date, such as 2026-01-02"
+
+test "a calendar's cell is a real date" {
+  cell = each(bad_dates + [" ", `""`, "2026-10-02\u{a0}"])
+  expect calendar_mistake("date\n2026-10-01\n{cell}\n") == "line 3, column date: {date_rule}"
+}
