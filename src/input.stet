@@ -12,7 +12,7 @@ import ./tick_table { Band, Flaw, Price, TableRow, Tick, TickTable }
 // A mistake in a file, in words for the person who has to mend it.
 pub data Mistake { message: Text }
 
-const cell_rules = csv.RecordOptions { trim_cells: true }
+const cell_rules = csv.RecordOptions { trim_cells: true, allow_missing: ["first_day", "last_day"] }
 
 fn Mistake.of_syntax(error: csv.ParseError) -> Mistake {
   Mistake { message: "line {error.line}: {error.kind.message()}" }
@@ -43,6 +43,10 @@ fn refuse_unknown(headings: [Text], known: [Text]) {
 fn next_record<T: csv.Csv + Owned>(edit reader: csv.Reader) -> T? {
   has_row = reader.next() catch e { fail Mistake.of_syntax(e) }
   if not has_row { return none }
+  decode<T>(reader)
+}
+
+fn decode<T: csv.Csv + Owned>(reader: csv.Reader) -> T {
   reader.decode<T>(cell_rules) catch e { fail Mistake.in_cell(e.line, e.column, "{e.message}") }
 }
 
@@ -94,14 +98,25 @@ data Listing { instrument: Text, price: Price?, old_band: Band?, old_tick: Tick?
 
 Listing is csv.Csv
 
-pub fn read_instruments(text: Str) -> List<Instrument> {
+// The columns that it may have in place of its days, if there's a calendar.
+data ListedDates { first_day: Date?, last_day: Date? }
+
+ListedDates is csv.Csv
+
+// With a calendar, each instrument gets the calendar's days, and no trades yet.
+pub fn read_instruments(text: Str, trading_days: Calendar? = none) -> List<Instrument> {
   claim if succeeds { result.all_distinct(instrument => instrument.name) }
 
   // No row is passed over. The extra call is the one that finds the end of the file.
   claim if succeeds { next_record.calls.size == result.size + 1 }
 
-  var reader = open(text, csv.column_names<Listing>())
-  day_columns = find_day_columns(reader.names)
+  columns = csv.column_names<Listing>()
+  var reader = open(text, columns)
+  if trading_days is not none {
+    refuse_unknown(reader.names, columns + csv.column_names<ListedDates>())
+  }
+
+  day_columns = if trading_days is none { find_day_columns(reader.names) } else { [] }
   var instruments = List<Instrument>(), line_of = Map<Text, Int>()
   while next_record<Listing>(edit reader) is some(listing) {
     invariant every instrument in instruments { line_of.has(instrument.name) }
@@ -115,7 +130,10 @@ pub fn read_instruments(text: Str) -> List<Instrument> {
     }
 
     line_of[name] = line
-    instruments.push(read_instrument(name, listing, reader, day_columns))
+    instruments.push(match trading_days {
+      none => read_instrument(name, listing, reader, day_columns)
+      some(days) => listed_instrument(name, listing, decode<ListedDates>(reader), days, line)
+    })
   }
 
   instruments
@@ -164,17 +182,37 @@ fn read_instrument(
     read_day(reader.row[at].trim()) else fail Mistake.in_cell(line, reader.names[at], day_rule)
   })
 
-  if listing.price is none and not days.all(day => day is :not_listed) {
+  listing.with_days(name, days, line)
+}
+
+// Gives a listing the calendar's days, of which it was listed on those between its two dates.
+fn listed_instrument(
+  name: Str,
+  listing: Listing,
+  listed: ListedDates,
+  trading_days: Calendar,
+  line: Int,
+) -> Instrument {
+  if listed.first_day is some(first) and listed.last_day is some(last) and last < first {
+    fail Mistake.in_cell(line, "last_day", "{last} is before the first_day, {first}")
+  }
+
+  days =
+    trading_days.dates.map(date => if listed.includes(date) { Day.no_trading } else { :not_listed })
+
+  listing.with_days(name, days, line)
+}
+
+fn ListedDates.includes(self, date: Date) -> Bool {
+  (@first_day else date) <= date <= (@last_day else date)
+}
+
+fn Listing.with_days(self, name: Str, take days: List<Day>, line: Int) -> Instrument {
+  if @price is none and not days.all(day => day is :not_listed) {
     fail Mistake.in_cell(line, "price", "is empty, but the instrument has days in the period")
   }
 
-  Instrument {
-    name,
-    price: listing.price,
-    old_band: listing.old_band,
-    old_tick: listing.old_tick,
-    days,
-  }
+  Instrument { name, price: @price, old_band: @old_band, old_tick: @old_tick, days }
 }
 
 // Every column but the four named ones is a day.

@@ -222,3 +222,61 @@ test "a calendar's cell is a real date" {
   cell = each(bad_dates + [" ", `""`, "2026-10-02\u{a0}"])
   expect calendar_mistake("date\n2026-10-01\n{cell}\n") == "line 3, column date: {date_rule}"
 }
+
+// These are a Thursday, a Friday, a Monday and a Tuesday.
+fn four_days() -> Calendar {
+  read_calendar("date\n2026-10-01\n2026-10-02\n2026-10-05\n2026-10-06")
+}
+
+const listed_headings = "instrument,price,old_band,old_tick,first_day,last_day\n"
+
+// Returns an x for each of the four days on which a file's first instrument was listed, and a dash
+// for each other day. If the file is refused, it returns what's wrong.
+fn listed_days(text: Str) -> Text {
+  instruments = read_instruments(text, four_days()) catch e { return e.message }
+  instruments[0].days.map(day => if day is :no_trading { "x" } else { "-" }).join("")
+}
+
+test "an instrument is listed from its first day to its last, which needn't be trading days" {
+  expect listed_days(listed_headings + "A,1,,,,") == "xxxx"
+  expect listed_days(listed_headings + "A,1,,,0000-01-01,9999-12-31") == "xxxx"
+  expect listed_days(listed_headings + "A,1,,, 2026-10-02 ,2026-10-05") == "-xx-"
+  expect listed_days(listed_headings + "A,1,,,2026-10-02,2026-10-02") == "-x--"
+  expect listed_days(listed_headings + "A,1,,,2026-10-03, ") == "--xx"
+  expect listed_days(listed_headings + "A,1,,,,2026-10-04") == "xx--"
+}
+
+test "either listing date's column may be absent" {
+  expect listed_days("instrument,price,old_band,old_tick\nA,1,,") == "xxxx"
+  expect listed_days(" First_Day ,instrument,price,old_band,old_tick\n2026-10-06,A,1,,") == "---x"
+  expect listed_days("instrument,LAST_DAY,price,old_band,old_tick\nA,2026-10-01,1,,") == "x---"
+}
+
+test "only an instrument that was listed on no trading day may have no price" {
+  dates = each(",2026-09-30", "2026-10-07,", "2026-10-03,2026-10-04")
+  expect listed_days(listed_headings + "A,,,,{dates}") == "----"
+  expect listed_days(listed_headings + "A,,,,2026-10-06,")
+    == "line 2, column price: is empty, but the instrument has days in the period"
+}
+
+test "listing dates are real dates, and in order" {
+  cell = each(bad_dates)
+  expect listed_days(listed_headings + "A,1,,,{cell},") == "line 2, column first_day: {date_rule}"
+  expect listed_days(listed_headings + "A,1,,,,{cell}") == "line 2, column last_day: {date_rule}"
+  expect listed_days(listed_headings + "A,1,,,2020-01-02,2020-01-01")
+    == "line 2, column last_day: 2020-01-01 is before the first_day, 2020-01-02"
+}
+
+test "date columns are refused with a calendar, and listing dates without one" {
+  expect listed_days(instrument_headings)
+    == `the heading "2026-10-01" isn't one of `
+      + "instrument, price, old_band, old_tick, first_day, last_day"
+  expect instruments_mistake(listed_headings)
+    == `the heading "first_day" isn't a date such as 2026-10-01, or one of `
+      + "instrument, price, old_band, old_tick"
+}
+
+test "names have the same rules with a calendar" {
+  expect listed_days(listed_headings + "A,1,,,,2026-10-01\nA\u{a0},1,,,2026-10-02,")
+    == "line 3, column instrument: A is already on line 2"
+}
