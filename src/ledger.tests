@@ -1,0 +1,78 @@
+import ./input
+import ./review { Day }
+
+fn october(day: Int) -> Date { Date.of(2026, 10, day) else panic("it's a date") }
+
+// The trading days are the 2nd, 5th, 6th and 7th. Nothing is listed on the last of them.
+fn new_ledger() -> Ledger {
+  days = input.read_calendar("date\n2026-10-02\n2026-10-05\n2026-10-06\n2026-10-07")
+  listings = """
+    instrument,price,old_band,old_tick,first_day,last_day
+    OLD,1,,,,2026-10-06
+    NEW,1,,,2026-10-05,2026-10-06
+    """
+  Ledger(days, input.read_instruments(listings, days))
+}
+
+const here = Place { export: 0, line: 2 }
+
+fn Ledger.put(edit self, day: Int, instrument: Str, trades: u32, place: Place = here) {
+  @enter(ExportRow { date: october(day), instrument, trades }, place)
+}
+
+test "a row goes in its own instrument's day, and the other days stay at zero" {
+  var ledger = new_ledger()
+  ledger.put(6, "NEW", 9)
+  ledger.put(2, "OLD", 7)
+  ledger.put(6, "OLD", 0)
+  expect ledger.instruments[0].days == [Day.traded(7), :no_trading, :traded(0), :not_listed]
+  expect ledger.instruments[1].days == [Day.not_listed, :no_trading, :traded(9), :not_listed]
+}
+
+test "a row outside the period is passed over, whatever it names and however often" {
+  var ledger = new_ledger()
+  day = each(1, 8)
+  name = each("OLD", "NEW", "GONE")
+  for _ in 0..2 { ledger.put(day, name, 5) }
+  expect ledger.instruments == new_ledger().instruments
+}
+
+test "a stray row with no trades is passed over, however often" {
+  var ledger = new_ledger()
+  (day, name) = each((2, "GONE"), (3, "OLD"), (2, "NEW"), (7, "NEW"))
+  for _ in 0..2 { ledger.put(day, name, 0) }
+  expect ledger.instruments == new_ledger().instruments
+}
+
+test "any other stray row is refused, for the first thing that's wrong with it" {
+  var ledger = new_ledger()
+  expect ledger.put(each(2, 3), each("GONE", "old"), 1) fails Stray.unknown_instrument
+  expect ledger.put(3, each("OLD", "NEW"), 1) fails Stray.not_a_trading_day
+  expect ledger.put(each(2, 7), "NEW", 1) fails Stray.not_listed
+}
+
+test "a second row for an instrument's day is refused, even if they agree or have no trades" {
+  var ledger = new_ledger()
+  ledger.put(5, "OLD", each(u32(0), 4), Place { export: 1, line: 30 })
+  ledger.put(5, "NEW", 4)
+  ledger.put(6, "OLD", 4)
+  expect ledger.put(5, "OLD", each(u32(0), 4)) fails Repeat {
+    earlier: Place { export: 1, line: 30 },
+  }
+}
+
+test "a day is missing until a row remains for it, unless nothing was listed" {
+  var ledger = new_ledger()
+  ledger.put(5, "NEW", 3)
+  expect ledger.missing_day() == october(2)
+
+  ledger.put(2, "NEW", 0)
+  ledger.put(2, "GONE", 0)
+  expect ledger.missing_day() == october(2)
+
+  ledger.put(2, "OLD", 0)
+  expect ledger.missing_day() == october(6)
+
+  ledger.put(6, "OLD", 1)
+  expect ledger.missing_day() is none
+}
