@@ -1,4 +1,4 @@
-// Reads the CSV files: the tick table, the calendar and the instruments.
+// Reads the CSV files: the tick table, the calendar, the instruments and the exports.
 //
 // They all refuse a column that they don't know. Ignoring one would drop a day whose heading is
 // mistyped from every average, or pass over an upper limit that the table's author relied on.
@@ -6,6 +6,7 @@ import csv
 import time { Date }
 import unicode
 import ./calendar { Calendar }
+import ./ledger { ExportRow, Ledger, Place, Repeat, Stray }
 import ./review { Day, Instrument }
 import ./tick_table { Band, Flaw, Price, TableRow, Tick, TickTable }
 
@@ -261,4 +262,49 @@ fn read_day(cell: Str) -> Day? {
   if cell.is_empty() { return :no_trading }
   if cell.equals_no_case_ascii("n/a") { return :not_listed }
   :traded(try u32.of(try cell.to_u64()))
+}
+
+// `trades` is kept as text, so that it's read just as a day's cell is.
+data ExportCells { date: Date, instrument: Text, trades: Text }
+
+ExportCells is csv.Csv
+
+// Enters each row of one export in the ledger. `file_names` has every export's name, and this
+// one's is at `export`.
+pub fn read_export(text: Str, file_names: [Str], export: Size, edit entries: Ledger) {
+  columns = csv.column_names<ExportCells>()
+  var reader = open(text, columns)
+  refuse_unknown(reader.names, columns)
+
+  while next_record<ExportCells>(edit reader) is some(cells) {
+    line = reader.line
+    row = read_export_row(cells, line)
+    entries.enter(row, Place { export, line }) catch e {
+      problem = match e {
+        Stray(stray) => describe_stray(stray, row)
+        Repeat(repeat) => "{row.instrument} already has a row for {row.date}, "
+          + "on line {repeat.earlier.line} of {file_names[repeat.earlier.export]}"
+      }
+
+      fail Mistake { message: "line {line}: {problem}" }
+    }
+  }
+}
+
+fn read_export_row(cells: ExportCells, line: Int) -> ExportRow {
+  instrument = read_name(cells.instrument, line)
+  some(:traded(trades)) = read_day(cells.trades.trim())
+    else fail Mistake.in_cell(line, "trades", "must be a number of trades from 0 to 4294967295")
+
+  ExportRow { date: cells.date, instrument, trades }
+}
+
+fn describe_stray(stray: Stray, row: ExportRow) -> Text {
+  reason = match stray {
+    :unknown_instrument => "it isn't among the instruments"
+    :not_a_trading_day => "that date isn't in the calendar"
+    :not_listed => "it wasn't listed that day"
+  }
+
+  "{row.instrument} has trades on {row.date}, but {reason}"
 }
