@@ -308,3 +308,14 @@ fn describe_stray(stray: Stray, row: ExportRow) -> Text {
 
   "{row.instrument} has trades on {row.date}, but {reason}"
 }
+
+// This is reported as a mistake at the day's line in the calendar, since no export has a line for
+// it.
+pub fn refuse_missing_day(entries: Ledger) {
+  date = entries.missing_day() else return
+  fail Mistake {
+    message: "line {entries.trading_days.line(date)}: no export has a row for {date} of an "
+      + "instrument that was listed then. Is an export missing? If nothing traded, add a row with "
+      + "0 trades",
+  }
+}

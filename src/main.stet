@@ -1,40 +1,67 @@
-// The tick-review command, which reads the two files and prints the report.
+// The tick-review command, which reads the files and prints the report.
 import cli
 import io
 import system
 import ./conditions { Condition }
 import ./input
+import ./ledger { Ledger }
 import ./ordering { SortKey }
 import ./report
 import ./review { Instrument, Row }
 import ./tick_table { TickTable }
 
 // Gives each instrument a liquidity band and a tick size, and prints them beside the old ones.
+//
+// The trades come from the instruments' date columns, or from daily exports and a calendar:
+//   tick-review INSTRUMENTS TABLE --calendar DAYS --trades EXPORT [--trades EXPORT]...
+//   tick-review listings.csv table.csv --calendar days.csv --trades oct.csv --trades nov.csv
+// An export that lacks only some of a day's rows can't be detected, and those count as zero.
 data Options {
-  // CSV with instrument, price, old_band, old_tick and a column for each date
+  // CSV with instrument, price, old_band, old_tick and a column for each date (with --calendar,
+  // no dates, but optional first_day and last_day)
   instruments: cli.File,
   ticks: cli.File,          // CSV with band, min_trades, min_price and tick
+  calendar: cli.File?,      // CSV with date, and a row for each trading day in the period
+  exports: List<cli.File>,  // CSV with date, instrument and trades
   conditions: List<Text>,   // print only rows that meet this, as in 'band_changed and price > 100'
   sort: List<cli.AnyText>,  // sort by these fields, as in new_band,-price (- is descending)
-}
+} where (calendar is none) == exports.is_empty(), "--calendar and --trades have to be used together"
 
 Options is cli.Cli {
   instruments as "INSTRUMENTS",
   ticks as "TABLE",
+  calendar as "--calendar DAYS",
+  exports as "--trades EXPORT",
   conditions as "-w --where CONDITION",
   sort as "-s --sort FIELDS"
 }
 
 data Failure { exit_code: u8, message: Text }
 
+fn Failure.in_file(file: cli.File, mistake: input.Mistake) -> Failure {
+  Failure { exit_code: 1, message: "{file.text()}: {mistake.message}" }
+}
+
 fn read_file<T: Owned>(file: cli.File, parse: fn(Str) -> T fails input.Mistake) -> T {
   text = io.read_text(file.path()) catch e {
     fail Failure { exit_code: 2, message: "{e.unquoted()}" }
   }
 
-  parse(text) catch e {
-    fail Failure { exit_code: 1, message: "{file.text()}: {e.message}" }
+  parse(text) catch e { fail Failure.in_file(file, e) }
+}
+
+// Reads the instruments, with the calendar's days and the exports' trades.
+fn read_with_exports(listings: cli.File, calendar: cli.File, exports: [cli.File]) -> Ledger {
+  trading_days = read_file(calendar, input.read_calendar)
+  instruments = read_file(listings, text => input.read_instruments(text, trading_days))
+  var entries = Ledger(trading_days, instruments)
+  file_names = exports.map(file => file.text())
+  for at, file in exports {
+    read_file(file, text => input.read_export(text, file_names, at, edit entries))
   }
+
+  input.refuse_missing_day(entries) catch e { fail Failure.in_file(calendar, e) }
+  entries
 }
 
 // The reviews of the instruments that meet every condition, in the file's order.
@@ -90,7 +117,11 @@ fn run(options: Options) {
   }
 
   ticks = read_file(options.ticks, input.read_table)
-  instruments = read_file(options.instruments, input.read_instruments)
+  instruments = match options.calendar {
+    none => read_file(options.instruments, text => input.read_instruments(text))
+    some(calendar) => read_with_exports(options.instruments, calendar, options.exports).instruments
+  }
+
   rows = report_rows(instruments, ticks, wanted, sort_keys)
   io.with_stdout(print => print(report.render(rows))) catch e {
     fail Failure { exit_code: 3, message: "the report is incomplete: {e.text()}" }
@@ -101,7 +132,8 @@ fn main() -> u8 {
   // A review that was skipped or stopped, or whose report was lost, never exits with 0.
   claim if not cli.read failed _ { (result == 0) == (run returned _) }
 
-  options = cli.read<Options>("tick-review") catch e { return cli.report(e) }
+  // A second --calendar would replace the first, whose days' trades would then be passed over.
+  options = cli.read<Options>("tick-review", reject_repeats: true) catch e { return cli.report(e) }
   run(options) catch e {
     return io.report(e.exit_code, "tick-review: {system.unquoted_line(e.message)}")
   }

@@ -45,3 +45,5 @@ fi
 
 expect_exit 0 "$PROGRAM" --help
 expect_text out usage
+expect_text out '--calendar DAYS --trades EXPORT [--trades EXPORT]...'
+expect_text out "can't be detected"
