@@ -3,6 +3,9 @@
 
 It tries many small random reviews, whose averages and prices often fall on a boundary, each with
 random conditions and a random sort order. Then it tries a quarter for a large venue.
+
+Then it does the same for exports. The model pivots them into date columns, or finds their first
+mistake, and the program has to give the same report from either form, or name that mistake.
 """
 import datetime
 import functools
@@ -175,7 +178,11 @@ def check(instrument_count, day_count, conditions, order):
     command = [os.environ["PROGRAM"], "in.csv", "table.csv", "--sort", sort]
     for typed, _ in conditions:
         command += ["--where", typed]
-    heading, *lines = subprocess.check_output(command, encoding="utf-8").splitlines()
+    check_report(subprocess.check_output(command, encoding="utf-8"), expected, command)
+
+
+def check_report(report, expected, command):
+    heading, *lines = report.splitlines()
     assert heading.split() == FIELDS, heading
     assert len(lines) == len(expected), (command, len(lines), len(expected))
     for line, row in zip(lines, expected):
@@ -183,6 +190,125 @@ def check(instrument_count, day_count, conditions, order):
         shown = [name] + [number(cell) for cell in cells]
         assert shown == [row[field] for field in FIELDS], (command, line, row)
         assert ("unrated" in cells) == (row["days"] == 0), line
+
+
+class Mistake(Exception):
+    """Its arguments are the start of the message, and then other things that it has to say."""
+
+
+def is_listed(listing, date):
+    first, last = listing[4:]
+    return (first == "" or first <= date) and (last == "" or date <= last)
+
+
+def pivot(calendar, listings, exports):
+    """Returns the instruments with a cell for each date. `exports` maps file names to rows."""
+    by_name = {listing[0]: listing for listing in listings}
+    start, end, trading_days = min(calendar), max(calendar), set(calendar)
+    trades, places = {}, {}
+    for file, rows in exports.items():
+        for line, (date, name, count) in enumerate(rows, 2):
+            if not count.isdigit() or int(count) >= 2**32:
+                raise Mistake(f"{file}: line {line}, column trades: ")
+            if date < start or date > end:
+                continue
+            stray = (
+                "among the instruments" if name not in by_name
+                else "in the calendar" if date not in trading_days
+                else "wasn't listed" if not is_listed(by_name[name], date)
+                else None
+            )
+            if stray and int(count) == 0:
+                continue
+            if stray:
+                raise Mistake(f"{file}: line {line}: {name} ", date, stray)
+            if (name, date) in places:
+                earlier = "line {1} of {0}".format(*places[name, date])
+                raise Mistake(f"{file}: line {line}: {name} ", date, earlier)
+            trades[name, date], places[name, date] = count, (file, line)
+
+    for date in sorted(trading_days - {date for _, date in trades}):
+        if any(is_listed(listing, date) for listing in listings):
+            raise Mistake(f"days.csv: line {calendar.index(date) + 2}: no export", date)
+    return [
+        listing[:4]
+        + [trades.get((listing[0], d), "") if is_listed(listing, d) else "n/a" for d in calendar]
+        for listing in listings
+    ]
+
+
+def check_exports(calendar, listings, rows, export_count):
+    """Shuffles the rows and splits them among exports. Returns whether they gave a report."""
+    table = random_table()
+    rng.shuffle(rows)
+    cuts = [0] + sorted(rng.randint(0, len(rows)) for _ in range(export_count - 1)) + [len(rows)]
+    exports = {f"{n}.csv": rows[cuts[n] : cuts[n + 1]] for n in range(export_count)}
+    headings = ["instrument", "price", "old_band", "old_tick"]
+    write_csv("table.csv", [["band", "min_trades", "min_price", "tick"]] + table)
+    write_csv("days.csv", [["date"]] + [[date] for date in calendar])
+    write_csv("listings.csv", [headings + ["first_day", "last_day"]] + listings)
+    command = [os.environ["PROGRAM"], "listings.csv", "table.csv", "--calendar", "days.csv"]
+    for file, part in exports.items():
+        write_csv(file, [["date", "instrument", "trades"]] + part)
+        command += ["--trades", file]
+
+    # Even the largest review has to take seconds.
+    outcome = subprocess.run(command, capture_output=True, encoding="utf-8", timeout=60)
+    try:
+        instruments = pivot(calendar, listings, exports)
+    except Mistake as mistake:
+        start, *parts = mistake.args
+        assert (outcome.returncode, outcome.stdout) == (1, ""), (outcome, mistake)
+        assert outcome.stderr.startswith("tick-review: " + start), (outcome, mistake)
+        assert all(part in outcome.stderr for part in parts), (outcome, mistake)
+        return False
+
+    assert (outcome.returncode, outcome.stderr) == (0, ""), outcome
+    exact_table = [[Fraction(cell) for cell in row] for row in table]
+    check_report(outcome.stdout, [review(each, exact_table) for each in instruments], command)
+    write_csv("in.csv", [headings + calendar] + instruments)
+    from_columns = subprocess.check_output([command[0], "in.csv", "table.csv"], encoding="utf-8")
+    assert outcome.stdout == from_columns, command
+    return True
+
+
+def random_count():
+    return rng.choice("0 0 1 2 3 10 11 900 4294967295".split())
+
+
+def check_small_exports():
+    """The dates cross the end of a year, and run past both ends of the period."""
+    dates = [str(datetime.date(2026, 12, 27) + datetime.timedelta(n)) for n in range(10)]
+    calendar = rng.sample(dates[1:-1], rng.randint(1, 6))
+    listings = []
+    for name in rng.sample(NAMES, rng.randrange(7)):
+        listing = [name, rng.choice(PRICES), rng.choice(["", "2"]), rng.choice([""] + TICKS)]
+        listing += [rng.choice([date, ""]) for date in sorted(rng.choices(dates, k=2))]
+        if not any(is_listed(listing, date) for date in calendar) and rng.random() < 0.5:
+            listing[1] = ""
+        listings.append(listing)
+
+    listed = [(d, each[0]) for each in listings for d in calendar if is_listed(each, d)]
+    rows = [[date, name, random_count()] for date, name in listed if rng.random() < 0.85]
+    for _ in range(rng.randrange(20)):
+        date, name = rng.choice(dates), rng.choice(NAMES)
+        if (date, name) not in listed:
+            is_outside = not min(calendar) <= date <= max(calendar)
+            rows += [[date, name, random_count() if is_outside else "0"]] * rng.randint(1, 2)
+    for _ in range(rng.choice([0, 0, 1, 3])):
+        name = rng.choice([each[0] for each in listings] + ["GONE"])
+        count = random_count() if rng.random() < 0.9 else rng.choice(["", "n/a", "4294967296"])
+        rows.append([rng.choice(dates + calendar), name, count])
+    return check_exports(calendar, listings, rows, rng.randint(1, 3))
+
+
+def check_a_year_of_exports():
+    year = (datetime.date(2026, 1, 1) + datetime.timedelta(n) for n in range(365))
+    calendar = [str(date) for date in year if date.weekday() < 5]
+    listings = [[f"I{n}", rng.choice(PRICES), "2", "0.01", "", ""] for n in range(10_000)]
+    counts = [str(n) for n in range(1200)]
+    rows = [(date, each[0], rng.choice(counts)) for each in listings for date in calendar]
+    assert check_exports(calendar, listings, rows, 12)
 
 
 # The spec's own example, and others that reviewers are likely to type.
@@ -203,3 +329,7 @@ for run in range(1200):
     check(rng.randrange(40), rng.randrange(7), conditions, order)
 
 check(50_000, 92, USUAL_CONDITIONS[:1], [("new_band", 1), ("price", -1)])
+
+reports = sum(check_small_exports() for _ in range(1500))
+assert 500 < reports < 1000, f"{reports} of the reviews gave a report, so one kind is hardly tried"
+check_a_year_of_exports()
