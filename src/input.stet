@@ -110,6 +110,9 @@ pub fn read_instruments(text: Str, trading_days: Calendar? = none) -> List<Instr
 
   // No row is passed over. The extra call is the one that finds the end of the file.
   claim if succeeds { next_record.calls.size == result.size + 1 }
+  claim if succeeds and trading_days is some(days) {
+    every instrument in result { ledger.is_blank(instrument, days) }
+  }
 
   columns = csv.column_names<Listing>()
   var reader = open(text, columns)
@@ -123,6 +126,9 @@ pub fn read_instruments(text: Str, trading_days: Calendar? = none) -> List<Instr
     invariant every instrument in instruments { line_of.has(instrument.name) }
     invariant next_record.calls.size == instruments.size
     invariant instruments.all_distinct(instrument => instrument.name)
+    invariant if trading_days is some(days) {
+      every instrument in instruments { ledger.is_blank(instrument, days) }
+    }
 
     line = reader.line
     name = read_name(listing.instrument, line)
@@ -186,6 +192,11 @@ fn read_instrument(
   listing.with_days(name, days, line)
 }
 
+spec fn was_listed(listed: ListedDates, date: Date) -> Bool {
+  not (listed.first_day is some(first) and date < first)
+    and not (listed.last_day is some(last) and last < date)
+}
+
 // Gives a listing the calendar's days, of which it was listed on those between its two dates.
 fn listed_instrument(
   name: Str,
@@ -194,6 +205,28 @@ fn listed_instrument(
   trading_days: Calendar,
   line: Int,
 ) -> Instrument {
+  claim fails
+    == ((listed.first_day is some(first) and listed.last_day is some(last) and last < first)
+      or (listing.price is none and any date in trading_days.dates { was_listed(listed, date) }))
+
+  claim if succeeds {
+    result.name == name
+      and result.price == listing.price
+      and result.old_band == listing.old_band
+      and result.old_tick == listing.old_tick
+  }
+
+  claim if succeeds {
+    result.days.size == trading_days.dates.size and every at, date in trading_days.dates {
+      result.days[at] == if was_listed(listed, date) { Day.no_trading } else { :not_listed }
+    }
+  }
+
+  // Its average is over exactly the calendar's days on which it was listed.
+  claim if succeeds {
+    review.days_in_period(result.days) == trading_days.dates.count(date => was_listed(listed, date))
+  }
+
   if listed.first_day is some(first) and listed.last_day is some(last) and last < first {
     fail Mistake.in_cell(line, "last_day", "{last} is before the first_day, {first}")
   }
@@ -272,11 +305,26 @@ ExportCells is csv.Csv
 // Enters each row of one export in the ledger. `file_names` has every export's name, and this
 // one's is at `export`.
 pub fn read_export(text: Str, file_names: [Str], export: Size, edit entries: Ledger) {
+  claim entries.trading_days.dates == old entries.trading_days.dates
+  claim ledger.same_listings(old entries.instruments, entries.instruments)
+
+  // Each row that's read is entered once, as it was read.
+  claim before Ledger.enter(_, row, _) { last read_export_row returned latest and latest == row }
+  claim if succeeds {
+    (old entries.rows).is_prefix_of(entries.rows)
+      and next_record.calls.size == entries.rows.size - (old entries.rows).size + 1
+  }
+
   columns = csv.column_names<ExportCells>()
   var reader = open(text, columns)
   refuse_unknown(reader.names, columns)
 
   while next_record<ExportCells>(edit reader) is some(cells) {
+    invariant entries.trading_days.dates == old entries.trading_days.dates
+    invariant ledger.same_listings(old entries.instruments, entries.instruments)
+    invariant (old entries.rows).is_prefix_of(entries.rows)
+    invariant next_record.calls.size == entries.rows.size - (old entries.rows).size
+
     line = reader.line
     row = read_export_row(cells, line)
     entries.enter(row, Place { export, line }) catch e {
@@ -292,6 +340,12 @@ pub fn read_export(text: Str, file_names: [Str], export: Size, edit entries: Led
 }
 
 fn read_export_row(cells: ExportCells, line: Int) -> ExportRow {
+  claim if succeeds {
+    result.date == cells.date
+      and is_trade_count(cells.trades.trim())
+      and result.trades == value_of_digits(cells.trades.trim(), 10)
+  }
+
   instrument = read_name(cells.instrument, line)
   some(:traded(trades)) = read_day(cells.trades.trim())
     else fail Mistake.in_cell(line, "trades", "must be a number of trades from 0 to 4294967295")
@@ -312,6 +366,8 @@ fn describe_stray(stray: Stray, row: ExportRow) -> Text {
 // This is reported as a mistake at the day's line in the calendar, since no export has a line for
 // it.
 pub fn refuse_missing_day(entries: Ledger) {
+  claim fails == (entries.missing_day() is not none)
+
   date = entries.missing_day() else return
   fail Mistake {
     message: "line {entries.trading_days.line(date)}: no export has a row for {date} of an "

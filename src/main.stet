@@ -42,7 +42,7 @@ fn Failure.in_file(file: cli.File, mistake: input.Mistake) -> Failure {
   Failure { exit_code: 1, message: "{file.text()}: {mistake.message}" }
 }
 
-fn read_file<T: Owned>(file: cli.File, parse: fn(Str) -> T fails input.Mistake) -> T {
+inline fn read_file<T: Owned>(file: cli.File, parse: fn(Str) -> T fails input.Mistake) -> T {
   text = io.read_text(file.path()) catch e {
     fail Failure { exit_code: 2, message: "{e.unquoted()}" }
   }
@@ -52,11 +52,30 @@ fn read_file<T: Owned>(file: cli.File, parse: fn(Str) -> T fails input.Mistake) 
 
 // Reads the instruments, with the calendar's days and the exports' trades.
 fn read_with_exports(listings: cli.File, calendar: cli.File, exports: [cli.File]) -> Ledger {
+  // Every export is read, none of the files is refused, and no day is missing.
+  claim if succeeds {
+    input.read_export.calls.size == exports.size
+      and not input.read_export failed _
+      and result.missing_day() is none
+  }
+
+  claim if succeeds {
+    (any input.read_calendar returned given { given.dates == result.trading_days.dates })
+      and any input.read_instruments returned listed {
+        ledger.same_listings(listed, result.instruments)
+      }
+  }
+
   trading_days = read_file(calendar, input.read_calendar)
   instruments = read_file(listings, text => input.read_instruments(text, trading_days))
   var entries = Ledger(trading_days, instruments)
+  spec blank = entries
   file_names = exports.map(file => file.text())
   for at, file in exports {
+    invariant input.read_export.calls.size == at
+    invariant entries.trading_days.dates == blank.trading_days.dates
+    invariant ledger.same_listings(blank.instruments, entries.instruments)
+
     read_file(file, text => input.read_export(text, file_names, at, edit entries))
   }
 
@@ -87,19 +106,27 @@ fn report_rows(
 }
 
 fn run(options: Options) {
-  // Nothing is printed unless every condition, the sort order and both files have been accepted.
+  // Nothing is printed unless every condition, the sort order and every file have been accepted.
   claim never uses Stdout except [io.with_stdout]
   claim before io.with_stdout(_) {
     input.read_table returned _
       and input.read_instruments returned _
+      and (options.calendar is none or read_with_exports returned _)
       and not Condition.parse failed _
       and not ordering.parse failed _
   }
 
   // The report is of the files that were read, and all of it is printed.
-  claim before report_rows(reviewed, used, _, _) {
-    (any input.read_instruments returned listed { listed == reviewed })
-      and any input.read_table returned given { given.rows == used.rows }
+  claim before report_rows(_, used, _, _) {
+    any input.read_table returned given { given.rows == used.rows }
+  }
+
+  claim before report_rows(reviewed, _, _, _) {
+    if options.calendar is none {
+      any input.read_instruments returned listed { listed == reviewed }
+    } else {
+      any read_with_exports returned entries { entries.instruments == reviewed }
+    }
   }
 
   claim if succeeds {
