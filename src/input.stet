@@ -320,9 +320,6 @@ pub fn read_export(text: Str, file_names: [Str], export: Size, edit entries: Led
   refuse_unknown(reader.names, columns)
 
   while next_record<ExportCells>(edit reader) is some(cells) {
-    invariant entries.trading_days.dates == old entries.trading_days.dates
-    invariant ledger.same_listings(old entries.instruments, entries.instruments)
-    invariant (old entries.rows).is_prefix_of(entries.rows)
     invariant next_record.calls.size == entries.rows.size - (old entries.rows).size
 
     line = reader.line

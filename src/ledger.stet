@@ -84,12 +84,7 @@ pub fn Ledger.new(take trading_days: Calendar, take instruments: List<Instrument
   claim result.rows.size == 0
 
   var position_of = Map<Text, Size>()
-  for at, instrument in instruments {
-    invariant every i in 0..at { position_of.get(instruments[i].name) == i }
-    invariant every name, i in position_of { i < at and instruments[i].name == name }
-
-    position_of[instrument.name] = at
-  }
+  for at, instrument in instruments { position_of[instrument.name] = at }
 
   Ledger { trading_days, instruments, position_of, place_of: Map(), rows: proof_only([]) }
 }

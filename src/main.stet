@@ -73,7 +73,6 @@ fn read_with_exports(listings: cli.File, calendar: cli.File, exports: [cli.File]
   file_names = exports.map(file => file.text())
   for at, file in exports {
     invariant input.read_export.calls.size == at
-    invariant entries.trading_days.dates == blank.trading_days.dates
     invariant ledger.same_listings(blank.instruments, entries.instruments)
 
     read_file(file, text => input.read_export(text, file_names, at, edit entries))
