@@ -21,12 +21,19 @@ Build it with `stet build`, which writes tmp/main. The files in examples/ are ma
     CEDAR       250.5     4     9.75         2         1       0.5       1.0
     ALDER       142.6     4   693.75         3         4       0.2       0.1
 
+You can also give it the venue's daily trades exports, with a calendar, in place of a column for
+each day. This example prints the same report as the first:
+
+    tick-review INSTRUMENTS TABLE --calendar DAYS --trades EXPORT [--trades EXPORT]...
+
+    $ tmp/main examples/listings.csv examples/table.csv --calendar examples/days.csv --trades examples/october.csv
+
 It exits with 1 for a mistake in a file, 2 for a mistake on the command line or a file that it can't
 read as UTF-8 text, and 3 if the report couldn't be written. If a pipe's reader stops early, as
 `head` does, it ends quietly with 141.
 
 ## The files
-Both are CSV with a line of headings, and their columns may be in any order. Check that they're
+All are CSV with a line of headings, and their columns may be in any order. Check that they're
 complete: the command can't tell if a day's column or a file's last rows are missing, or if its last
 cell is cut short, and may then give wrong bands and ticks without warning.
 
@@ -48,6 +55,33 @@ Leave `old_band` and `old_tick` empty for a new listing.
 higher `min_trades`. The lowest band, and each band's lowest range, must start at 0.
 
 Prices and ticks may have 8 decimal places, and be up to 92 billion. `min_trades` may have 2 places.
+
+## Reviewing from exports
+`--calendar` and `--trades` have to be used together. Dates look like `2026-10-01`, and rows may be
+in any order.
+
+**The calendar** has one column, `date`, with each of the venue's trading days once. The period runs
+from its earliest date to its latest, so check those two: trades outside them are passed over.
+
+**The instruments** then have no date columns. They may have `first_day`, `last_day` or both, which
+are the first and last dates on which the instrument was listed. These needn't be trading days or in
+the period, and an empty cell means no limit. An instrument's days are the calendar's days on which
+it was listed. With none it's unrated, and only then may it have no price.
+
+**Each export** has `date`, `instrument` and `trades`, which is a whole number, and never empty or
+`n/a`. Several exports are read as one. An instrument's day with no row counts as zero.
+
+1. A row dated before or after the period is passed over.
+2. A row in the period is stray if its instrument isn't among the instruments, its date isn't in the
+   calendar, or the instrument wasn't listed that day. It's passed over if it has 0 trades, and is
+   otherwise a mistake.
+3. Of the rows that remain, two for the same instrument and date are a mistake, even if they agree.
+4. It's a mistake if no row remains for a calendar day on which some instrument was listed, since an
+   export is probably missing. If the day really was quiet, add one row with 0 trades for an
+   instrument that was listed.
+
+**An export that lacks only some of a day's rows can't be detected.** Those instruments count as
+having no trades that day, and may get too low a band without warning.
 
 ## Picking and sorting rows
 The fields are the report's columns, and also `band_changed`, `tick_changed` and `unrated`, which are
@@ -81,15 +115,27 @@ values go last in either direction, and rows that tie stay in the file's order.
 
 **Reading** is proved in these parts:
 - A day's cell, less its spaces, means just what the table above says, and anything else is refused.
-- Every column but the four named ones is taken as a day. A row gets a day for each of the columns
-  that it's read with, from that column's cell.
+- Without a calendar, every column but the four named ones is taken as a day. A row gets a day for
+  each of the columns that it's read with, from that column's cell.
+- With a calendar, an instrument's days are exactly the calendar's days between the listing dates
+  that it's read with, both included.
 - There are as many instruments as rows read, and no two have the same name.
 - A table's rows are accepted if, and only if, they follow the rules above and no price range is
   given twice.
 
 The rest of reading is only tested: splitting a file into rows and cells, checking its headings,
-reading names, prices, ticks, bands and thresholds, putting those parts together, and accepting
-every valid file.
+reading names, dates, prices, ticks, bands and thresholds, putting those parts together, and
+accepting every valid file.
+
+**Counting the exports' rows** is proved, once they've been read:
+- Every trade dated in the period is counted exactly once, for its own instrument, or its row is
+  refused. A row is refused just when rule 2 or 3 above says so.
+- No row changes which days an instrument's average is over.
+- If the same rows are accepted in two orders, each instrument gets the same review from both.
+- The missing day that's found is the earliest, and one is found whenever rule 4 says so.
+
+It's only tested that the rows which are counted are those of all the files, that exports give the
+same report as date columns, and that a message names the right mistake and where it is.
 
 **The report's rows** are proved too:
 - Each field has the exact value that the review gave. `band_changed` and `tick_changed` are true
@@ -101,14 +147,18 @@ every valid file.
 Reading the text of `--where` and `--sort`, and passing on what was read, are only tested. So is
 laying the rows out as text.
 
-**The command** is proved to print no report if a file, a condition or a sort order was refused.
-Once its options are accepted, it exits with 0 only if it has printed the whole report for the
-instruments and the table that it read. Which other code it exits with is only tested.
+**The command** is proved to print no report if a file, a condition or a sort order was refused, or
+if a day is missing from the exports. Once its options are accepted, it exits with 0 only if it has
+printed the whole report for the instruments and the table that it read. Which other code it exits
+with is only tested.
 
 Only the review is proved never to crash. Elsewhere these are checked at run time, and would end the
-run before it printed anything: that a row has a cell for each heading, that a condition isn't nested
-too deeply, can read a row's numbers and is true or false of it, that a field's values are all of one
-kind when they're sorted, and that a column needs no more than 8 decimal places.
+run before it printed anything: that a row has a cell for each heading, that an instrument has each of
+the calendar's days, that a missing day has a line and a repeated row a file, that a condition isn't
+nested too deeply, can read a row's numbers and is true or false of it, that a field's values are all
+of one kind when they're sorted, and that a column needs no more than 8 decimal places.
 
 test/model.py compares whole reports with a separate model of the spec. It tries 1,200 small reviews
-with random tables, conditions and sort orders, and one of 50,000 instruments over 92 days.
+with random tables, conditions and sort orders, and one of 50,000 instruments over 92 days. It also
+tries 1,500 small reviews from exports, shuffled, split and often with mistakes, and a year of 10,000
+instruments. Each has to give the same report as its date columns, or name the first mistake.
