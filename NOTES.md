@@ -1,7 +1,10 @@
 # Notes
 
 ## Open questions about the spec
-None.
+- May two instruments use one name, as when a former name is given to a new listing, or two swap
+  names? The ticket on renaming doesn't say. For now they may, and a row counts for the one that was
+  listed under its name on its date. If two were, the row can't count for both (rule 9), so it's
+  treated as stray: it's passed over with 0 trades, and otherwise stops the review.
 
 ## Rules that must always hold
 1. An instrument with more average daily trades never gets a lower band than one with fewer.
@@ -21,6 +24,7 @@ None.
    stops.
 10. With a calendar, an instrument's average is over exactly the calendar's days on which it was
     listed, with or without rows.
+11. A renamed instrument gets the same row as if it had always had its present name.
 
 ## Other rules
 - An unrated instrument gets no new tick. Its old band and tick are still printed.
@@ -35,10 +39,13 @@ None.
   turn.
 - A second `--calendar` is refused, since it would otherwise replace the first, and the trades of
   the first one's days would be passed over.
-- `first_day` and `last_day` are refused without a calendar.
+- `first_day`, `last_day`, `former_name` and `renamed_on` are refused without a calendar.
+- A `former_name` with only spaces and invisible characters is empty. One that's the same as the
+  present name is accepted, and changes nothing.
 - An export's row has to be well formed even if it's then passed over. An export may have no rows.
-- A stray row's message gives the first of these that's wrong: its instrument, its date, and whether
-  the instrument was listed that day.
+- A stray row's message gives the first of these that's wrong: its instrument, which of its two
+  names it has, its date, and whether the instrument was listed that day. If several instruments
+  have used the name, it's about one that was listed that day, or else one that had the name then.
 - A day with no rows is reported at its line in the calendar.
 - Spaces and tabs around a cell are ignored, and so is the case of headings and of `n/a`.
 - Unicode spaces, such as no-break ones, and invisible characters are dropped from the ends of a
