@@ -7,13 +7,16 @@ import time { Date }
 import unicode
 import ./calendar { Calendar }
 import ./ledger { ExportRow, Ledger, Place, Repeat, Stray }
-import ./review { Day, Instrument }
+import ./review { Day, Instrument, Renaming }
 import ./tick_table { Band, Flaw, Price, TableRow, Tick, TickTable }
 
 // A mistake in a file, in words for the person who has to mend it.
 pub data Mistake { message: Text }
 
-const cell_rules = csv.RecordOptions { trim_cells: true, allow_missing: ["first_day", "last_day"] }
+const cell_rules = csv.RecordOptions {
+  trim_cells: true,
+  allow_missing: ["first_day", "last_day", "former_name", "renamed_on"],
+}
 
 fn Mistake.of_syntax(error: csv.ParseError) -> Mistake {
   Mistake { message: "line {error.line}: {error.kind.message()}" }
@@ -104,6 +107,11 @@ data ListedDates { first_day: Date?, last_day: Date? }
 
 ListedDates is csv.Csv
 
+// It may have these too, if there's a calendar.
+data RenamingCells { former_name: Text = "", renamed_on: Date? }
+
+RenamingCells is csv.Csv
+
 // With a calendar, each instrument gets the calendar's days, and no trades yet.
 pub fn read_instruments(text: Str, trading_days: Calendar? = none) -> List<Instrument> {
   claim if succeeds { result.all_distinct(instrument => instrument.name) }
@@ -117,7 +125,8 @@ pub fn read_instruments(text: Str, trading_days: Calendar? = none) -> List<Instr
   columns = csv.column_names<Listing>()
   var reader = open(text, columns)
   if trading_days is not none {
-    refuse_unknown(reader.names, columns + csv.column_names<ListedDates>())
+    optional = csv.column_names<ListedDates>() + csv.column_names<RenamingCells>()
+    refuse_unknown(reader.names, columns + optional)
   }
 
   day_columns = if trading_days is none { find_day_columns(reader.names) } else { [] }
@@ -139,7 +148,10 @@ pub fn read_instruments(text: Str, trading_days: Calendar? = none) -> List<Instr
     line_of[name] = line
     instruments.push(match trading_days {
       none => read_instrument(name, listing, reader, day_columns)
-      some(days) => listed_instrument(name, listing, decode<ListedDates>(reader), days, line)
+      some(days) => {
+        renaming = read_renaming(decode<RenamingCells>(reader), line)
+        listed_instrument(name, renaming, listing, decode<ListedDates>(reader), days, line)
+      }
     })
   }
 
@@ -147,15 +159,34 @@ pub fn read_instruments(text: Str, trading_days: Calendar? = none) -> List<Instr
 }
 
 fn read_name(cell: Str, line: Int) -> Str {
+  name = read_name_or_empty(cell, line, "instrument")
+  if name.is_empty() { fail Mistake.in_cell(line, "instrument", "is empty") }
+  name
+}
+
+fn read_name_or_empty(cell: Str, line: Int, column: Str) -> Str {
   // Two stray quotes make one cell of all the rows between them, and that would pass for a name.
   if cell.has('\n') or cell.has('\r') {
-    fail Mistake.in_cell(line, "instrument", "has a line break, perhaps from a stray quote")
+    fail Mistake.in_cell(line, column, "has a line break, perhaps from a stray quote")
   }
 
   // A pasted name may bring a no-break space or a zero-width character, which nobody can see.
-  name = unicode.trim_where(cell, char => char.is_space() or unicode.is_default_ignorable(char))
-  if name.is_empty() { fail Mistake.in_cell(line, "instrument", "is empty") }
-  name
+  unicode.trim_where(cell, char => char.is_space() or unicode.is_default_ignorable(char))
+}
+
+// Returns none if both cells are empty.
+fn read_renaming(cells: RenamingCells, line: Int) -> Renaming? {
+  former_name = read_name_or_empty(cells.former_name, line, "former_name")
+  renamed_on = cells.renamed_on else {
+    if former_name.is_empty() { return none }
+    fail Mistake.in_cell(line, "renamed_on", "is empty, but the instrument has a former name")
+  }
+
+  if former_name.is_empty() {
+    fail Mistake.in_cell(line, "former_name", "is empty, but the instrument has a date of renaming")
+  }
+
+  Renaming { former_name, renamed_on }
 }
 
 // Adds the days in the reader's current row to that row's listing.
@@ -189,7 +220,7 @@ fn read_instrument(
     read_day(reader.row[at].trim()) else fail Mistake.in_cell(line, reader.names[at], day_rule)
   })
 
-  listing.with_days(name, days, line)
+  listing.with_days(name, none, days, line)
 }
 
 spec fn was_listed(listed: ListedDates, date: Date) -> Bool {
@@ -200,6 +231,7 @@ spec fn was_listed(listed: ListedDates, date: Date) -> Bool {
 // Gives a listing the calendar's days, of which it was listed on those between its two dates.
 fn listed_instrument(
   name: Str,
+  renaming: Renaming?,
   listing: Listing,
   listed: ListedDates,
   trading_days: Calendar,
@@ -211,6 +243,7 @@ fn listed_instrument(
 
   claim if succeeds {
     result.name == name
+      and result.renaming == renaming
       and result.price == listing.price
       and result.old_band == listing.old_band
       and result.old_tick == listing.old_tick
@@ -234,19 +267,25 @@ fn listed_instrument(
   days =
     trading_days.dates.map(date => if listed.includes(date) { Day.no_trading } else { :not_listed })
 
-  listing.with_days(name, days, line)
+  listing.with_days(name, renaming, days, line)
 }
 
 fn ListedDates.includes(self, date: Date) -> Bool {
   (@first_day else date) <= date <= (@last_day else date)
 }
 
-fn Listing.with_days(self, name: Str, take days: List<Day>, line: Int) -> Instrument {
+fn Listing.with_days(
+  self,
+  name: Str,
+  renaming: Renaming?,
+  take days: List<Day>,
+  line: Int,
+) -> Instrument {
   if @price is none and not days.all(day => day is :not_listed) {
     fail Mistake.in_cell(line, "price", "is empty, but the instrument has days in the period")
   }
 
-  Instrument { name, price: @price, old_band: @old_band, old_tick: @old_tick, days }
+  Instrument { name, price: @price, old_band: @old_band, old_tick: @old_tick, days, renaming }
 }
 
 // Every column but the four named ones is a day.

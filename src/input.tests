@@ -270,7 +270,7 @@ test "listing dates are real dates, and in order" {
 test "date columns are refused with a calendar, and listing dates without one" {
   expect listed_days(instrument_headings)
     == `the heading "2026-10-01" isn't one of `
-      + "instrument, price, old_band, old_tick, first_day, last_day"
+      + "instrument, price, old_band, old_tick, first_day, last_day, former_name, renamed_on"
   expect instruments_mistake(listed_headings)
     == `the heading "first_day" isn't a date such as 2026-10-01, or one of `
       + "instrument, price, old_band, old_tick"
@@ -279,6 +279,57 @@ test "date columns are refused with a calendar, and listing dates without one" {
 test "names have the same rules with a calendar" {
   expect listed_days(listed_headings + "A,1,,,,2026-10-01\nA\u{a0},1,,,2026-10-02,")
     == "line 3, column instrument: A is already on line 2"
+}
+
+const renamed_headings = "instrument,price,old_band,old_tick,former_name,renamed_on\n"
+
+// Returns the renaming of a file's first instrument, or what's wrong with the file.
+fn renaming_in(text: Str) -> Text {
+  instruments = read_instruments(text, four_days()) catch e { return e.message }
+  renaming = instruments[0].renaming else return "not renamed"
+  "{renaming.former_name} until {renaming.renamed_on}"
+}
+
+test "a renaming may be on any date, and doesn't change the instrument's days" {
+  date = each("0000-01-01", "2026-10-03", "2026-10-05", "9999-12-31")
+  expect renaming_in(renamed_headings + "A,1,,,B, {date} ") == "B until {date}"
+  expect listed_days(renamed_headings + "A,1,,,B,{date}") == "xxxx"
+}
+
+test "a former name is read like any name" {
+  name = each("n/a", "null", "007", "É b")
+  expect renaming_in(renamed_headings + "A,1,,, \u{a0}{name}\u{200b},2026-10-05")
+    == "{name} until 2026-10-05"
+  expect renaming_in(renamed_headings + "A,1,,,\"{each("B\nC", "B\r", "\n")}\",2026-10-05")
+    == "line 2, column former_name: has a line break, perhaps from a stray quote"
+}
+
+test "a row fills both columns of a renaming or neither" {
+  blank = each("", " ", `""`, "\u{a0}")
+  expect renaming_in(renamed_headings + "A,1,,,{blank}, ") == "not renamed"
+  expect renaming_in(renamed_headings + "A,1,,,,\nB,1,,,{blank},2026-10-05")
+    == "line 3, column former_name: is empty, but the instrument has a date of renaming"
+  expect renaming_in(renamed_headings + "A,1,,,B, ")
+    == "line 2, column renamed_on: is empty, but the instrument has a former name"
+  expect renaming_in(renamed_headings + "A,1,,,B,{each(bad_dates)}")
+    == "line 2, column renamed_on: {date_rule}"
+}
+
+test "an absent column of a renaming counts as empty" {
+  headings = "instrument,price,old_band,old_tick"
+  expect renaming_in("{headings}\nA,1,,") == "not renamed"
+  expect renaming_in("{headings},{each("Former_Name", " RENAMED_ON")}\nA,1,,,") == "not renamed"
+  expect renaming_in("{headings},former_name\nA,1,,,B")
+    == "line 2, column renamed_on: is empty, but the instrument has a former name"
+  expect renaming_in("{headings},renamed_on\nA,1,,,2026-10-05")
+    == "line 2, column former_name: is empty, but the instrument has a date of renaming"
+}
+
+test "a renaming's columns are refused without a calendar" {
+  heading = each("former_name", "renamed_on")
+  expect instruments_mistake("instrument,price,old_band,old_tick,{heading}\n")
+    == "the heading \"{heading}\" isn't a date such as 2026-10-01, or one of "
+      + "instrument, price, old_band, old_tick"
 }
 
 const export_headings = "date,instrument,trades\n"

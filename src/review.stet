@@ -1,11 +1,21 @@
 // The review of one instrument: its average daily trades, then its band, then its tick.
+import time { Date }
 import ./tick_table { Band, Hundredths, Price, Tick, TickTable, TradesPerDay }
 
 // A day on which the instrument wasn't listed is outside its period.
 pub type Day = not_listed | no_trading | traded(u32)
 
-pub data Instrument { name: Text, price: Price?, old_band: Band?, old_tick: Tick?, days: List<Day> }
-  where price is not none or days.all(day => day is :not_listed)
+// `renamed_on` is the first date under the present name.
+pub data Renaming { former_name: Text, renamed_on: Date }
+
+pub data Instrument {
+  name: Text,
+  price: Price?,
+  old_band: Band?,
+  old_tick: Tick?,
+  days: List<Day>,
+  renaming: Renaming? = none,
+} where price is not none or days.all(day => day is :not_listed)
 
 pub data Rating { average: TradesPerDay, band: Band, tick: Tick }
 
