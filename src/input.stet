@@ -365,7 +365,7 @@ pub fn read_export(text: Str, file_names: [Str], export: Size, edit entries: Led
     row = read_export_row(cells, line)
     entries.enter(row, Place { export, line }) catch e {
       problem = match e {
-        Stray(stray) => describe_stray(stray, row)
+        Stray(stray) => describe_stray(stray, row, entries.instruments)
         Repeat(repeat) => "{row.instrument} already has a row for {row.date}, "
           + "on line {repeat.earlier.line} of {file_names[repeat.earlier.export]}"
       }
@@ -389,11 +389,15 @@ fn read_export_row(cells: ExportCells, line: Int) -> ExportRow {
   ExportRow { date: cells.date, instrument, trades }
 }
 
-fn describe_stray(stray: Stray, row: ExportRow) -> Text {
+fn describe_stray(stray: Stray, row: ExportRow, instruments: [Instrument]) -> Text {
   reason = match stray {
     :unknown_instrument => "it isn't among the instruments"
+    :wrong_name(renamed_on) if row.date < renamed_on => "it didn't get that name until {renamed_on}"
+    :wrong_name(renamed_on) => "it was renamed on {renamed_on}"
     :not_a_trading_day => "that date isn't in the calendar"
     :not_listed => "it wasn't listed that day"
+    :shared_name(first, second) => "both {instruments[first].name} and {instruments[second].name} "
+      + "were listed under that name then. Check their first_day, last_day and renamed_on"
   }
 
   "{row.instrument} has trades on {row.date}, but {reason}"

@@ -10,7 +10,12 @@ pub data ExportRow { date: Date, instrument: Text, trades: u32 }
 pub data Place { export: Size, line: Size }
 
 // Why a row in the period has no day to go in.
-pub type Stray = unknown_instrument | not_a_trading_day | not_listed
+pub type Stray =
+  | unknown_instrument
+  | wrong_name(renamed_on: Date)
+  | not_a_trading_day
+  | not_listed
+  | shared_name(first: Size, second: Size)  // Both these instruments had the name on that day.
 
 pub data Repeat { earlier: Place }
 
@@ -22,15 +27,21 @@ data Slot { instrument: Size, day: Size }
 pub type Ledger {
   pub readonly trading_days: Calendar,
   pub readonly instruments: List<Instrument>,
-  position_of: Map<Text, Size>,
+
+  // The positions of the instruments that have each name, as their present or their former one.
+  users_of: Map<Text, List<Size>>,
   place_of: Map<Slot, Place>,
 
   // Every row that wasn't refused, including those that were passed over.
   pub readonly rows: ProofOnly<List<ExportRow>>,
 }
   claim every instrument in @instruments { instrument.days.size == @trading_days.dates.size }
-  claim every at, instrument in @instruments { @position_of.get(instrument.name) == at }
-  claim every name, at in @position_of { at < @instruments.size and @instruments[at].name == name }
+  claim @instruments.all_distinct(instrument => instrument.name)
+  claim every at, instrument in @instruments { is_indexed(instrument, at, @users_of) }
+  claim every _, users in @users_of {
+    every at in users { at < @instruments.size }
+  }
+
   claim every i, instrument in @instruments {
     every at, day in instrument.days {
       @place_of.has(Slot { instrument: i, day: at }) == (day is :traded(_))
@@ -39,21 +50,46 @@ pub type Ledger {
 
   // Every trade in the period is counted exactly once, for its own instrument.
   claim every instrument in @instruments {
-    total_trades(instrument.days) == trades_in_period(@rows, instrument.name, @trading_days)
+    total_trades(instrument.days) == own_trades(instrument, @rows, @trading_days)
   }
 
   claim every row in @rows {
     if row.trades > 0 and @trading_days.spans(row.date) {
-      any instrument in @instruments { instrument.name == row.instrument }
+      has_one_owner(row, @instruments, @trading_days)
     }
   }
 
-pub spec fn trades_in_period(rows: [ExportRow], name: Str, trading_days: Calendar) -> Int {
-  rows.sum(row => if row.instrument == name and trading_days.spans(row.date) {
-    Int(row.trades)
-  } else {
-    0
-  })
+spec fn is_indexed(instrument: Instrument, at: Int, users_of: Map<Text, List<Size>>) -> Bool {
+  (users_of.get(instrument.name) is some(users) and users.has(at))
+    and if instrument.renaming is some(renaming) {
+      users_of.get(renaming.former_name) is some(former_users) and former_users.has(at)
+    }
+}
+
+// Whether the row has the instrument's name for its date.
+pub spec fn is_named_in(instrument: Instrument, row: ExportRow) -> Bool {
+  match instrument.renaming {
+    none => row.instrument == instrument.name
+    some(renaming) => (row.instrument == renaming.former_name and row.date < renaming.renamed_on)
+      or (row.instrument == instrument.name and row.date >= renaming.renamed_on)
+  }
+}
+
+// Whether the row is dated on one of the instrument's days, and has its name for that date.
+pub spec fn owns(instrument: Instrument, row: ExportRow, trading_days: Calendar) -> Bool {
+  is_named_in(instrument, row) and any at, date in trading_days.dates {
+    date == row.date and at < instrument.days.size and instrument.days[at] is not :not_listed
+  }
+}
+
+spec fn has_one_owner(row: ExportRow, instruments: [Instrument], trading_days: Calendar) -> Bool {
+  any i in 0..instruments.size {
+    every j in 0..instruments.size { owns(instruments[j], row, trading_days) == (j == i) }
+  }
+}
+
+pub spec fn own_trades(instrument: Instrument, rows: [ExportRow], trading_days: Calendar) -> Int {
+  rows.sum(row => if owns(instrument, row, trading_days) { Int(row.trades) } else { 0 })
 }
 
 // Whether they're the same instruments, listed on the same days, whatever their trades.
@@ -63,6 +99,7 @@ pub spec fn same_listings(before: [Instrument], after: [Instrument]) -> Bool {
 
 pub spec fn same_listing(a: Instrument, b: Instrument) -> Bool {
   a.name == b.name
+    and a.renaming == b.renaming
     and a.price == b.price
     and a.old_band == b.old_band
     and a.old_tick == b.old_tick
@@ -83,35 +120,65 @@ pub fn Ledger.new(take trading_days: Calendar, take instruments: List<Instrument
   claim result.trading_days.dates == trading_days.dates and result.instruments == instruments
   claim result.rows.size == 0
 
-  var position_of = Map<Text, Size>()
-  for at, instrument in instruments { position_of[instrument.name] = at }
+  var users_of = Map<Text, List<Size>>()
+  for at, instrument in instruments {
+    users_of.get_or_insert(instrument.name, []).push(at)
+    if instrument.renaming is some(renaming) {
+      users_of.get_or_insert(renaming.former_name, []).push(at)
+    }
+  }
 
-  Ledger { trading_days, instruments, position_of, place_of: Map(), rows: proof_only([]) }
+  Ledger { trading_days, instruments, users_of, place_of: Map(), rows: proof_only([]) }
 }
 
 // Whether these are the positions of the row's instrument and date, and it was listed that day.
 spec fn Ledger.belongs_in(self, row: ExportRow, instrument: Int, day: Int) -> Bool {
   0 <= instrument < @instruments.size
     and 0 <= day < @trading_days.dates.size
-    and @instruments[instrument].name == row.instrument
+    and is_named_in(@instruments[instrument], row)
     and @trading_days.dates[day] == row.date
     and @instruments[instrument].days[day] is not :not_listed
 }
 
+// A row that could be either of two instruments' is stray too, since it can't count for both.
 spec fn Ledger.is_stray(self, row: ExportRow) -> Bool {
-  every i in 0..@instruments.size {
-    every at in 0..@trading_days.dates.size { not @belongs_in(row, i, at) }
-  }
+  not has_one_owner(row, @instruments, @trading_days)
 }
 
 fn Ledger.slot_for(self, row: ExportRow) -> Slot {
   claim fails == @is_stray(row)
   claim if succeeds { @belongs_in(row, result.instrument, result.day) }
 
-  instrument = @position_of.get(row.instrument) else fail Stray.unknown_instrument
-  day = @trading_days.position(row.date) else fail Stray.not_a_trading_day
-  if @instruments[instrument].days[day] is :not_listed { fail Stray.not_listed }
-  Slot { instrument, day }
+  users = @users_of.get(row.instrument) else fail Stray.unknown_instrument
+  day = @trading_days.position(row.date) else fail @why_stray(row, users, none)
+  owner = users.first_where(at => @fits(row, at, day)) else fail @why_stray(row, users, day)
+  if users.first_where(at => at != owner and @fits(row, at, day)) is some(other) {
+    fail Stray.shared_name(owner, other)
+  }
+
+  Slot { instrument: owner, day }
+}
+
+fn Ledger.fits(self, row: ExportRow, instrument: Size, day: Size) -> Bool {
+  @is_listed(instrument, day) and @instruments[instrument].name_on(row.date) == row.instrument
+}
+
+fn Ledger.is_listed(self, instrument: Size, day: Size) -> Bool {
+  @instruments[instrument].days[day] is not :not_listed
+}
+
+// Explains a row that fits none of its name's users, by the one that it was most likely meant for.
+fn Ledger.why_stray(self, row: ExportRow, users: [Size], day: Size?) -> Stray {
+  meant = users.first_where(at => day is some(on) and @is_listed(at, on))
+    else users.first_where(at => @instruments[at].name_on(row.date) == row.instrument)
+    else users[0]
+
+  instrument = @instruments[meant]
+  if instrument.renaming is some(renaming) and instrument.name_on(row.date) != row.instrument {
+    return :wrong_name(renaming.renamed_on)
+  }
+
+  if day is none { :not_a_trading_day } else { :not_listed }
 }
 
 pub fn Ledger.enter(edit self, row: ExportRow, place: Place) {
@@ -125,7 +192,7 @@ pub fn Ledger.enter(edit self, row: ExportRow, place: Place) {
   // Any other row is refused just if its day already has one. No other day changes.
   claim every i, instrument in old @instruments {
     every at, day in instrument.days {
-      if (old self).belongs_in(row, i, at) {
+      if (old self).belongs_in(row, i, at) and not (old self).is_stray(row) {
         fails == (day is :traded(_)) and (fails or @instruments[i].days[at] == :traded(row.trades))
       } else {
         @instruments[i].days[at] == day

@@ -76,3 +76,70 @@ test "a day is missing until a row remains for it, unless nothing was listed" {
   ledger.put(6, "OLD", 1)
   expect ledger.missing_day() is none
 }
+
+// Each of `rows` has an instrument, first_day, last_day, former_name and renamed_on.
+fn ledger_of(rows: [Str]) -> Ledger {
+  days = new_ledger().trading_days
+  headings = "instrument,first_day,last_day,former_name,renamed_on,price,old_band,old_tick\n"
+  Ledger(days, input.read_instruments(headings + rows.map(row => "{row},1,,").join("\n"), days))
+}
+
+test "rows count under the former name before the renaming, and under the present one from it" {
+  var ledger = ledger_of(["NOW,,,WAS,{october(each(3, 5))}"])
+  ledger.put(5, "NOW", 9)
+  ledger.put(2, "WAS", 7)
+  expect ledger.instruments[0].days == [Day.traded(7), :traded(9), :no_trading, :no_trading]
+  expect ledger.put(2, "WAS", 7) fails Repeat { earlier: here }
+}
+
+test "a row with the wrong name for its date is stray, whatever else is wrong with it" {
+  var ledger = ledger_of(["NOW,,2026-10-06,WAS,2026-10-05"])
+  (day, name) = each((2, "NOW"), (3, "NOW"), (5, "WAS"), (7, "WAS"))
+  for _ in 0..2 { ledger.put(day, name, 0) }
+  expect ledger.put(day, name, 1) fails Stray.wrong_name(october(5))
+  expect ledger.instruments[0].days == [Day.no_trading, :no_trading, :no_trading, :not_listed]
+  expect ledger.missing_day() == october(2)
+}
+
+test "a row with the right name for its date may be stray like any other" {
+  var ledger = ledger_of(["NOW,2026-10-05,,WAS,2026-10-06"])
+  expect ledger.put(3, "WAS", 1) fails Stray.not_a_trading_day
+  expect ledger.put(2, "WAS", 1) fails Stray.not_listed
+}
+
+test "a former name that's the same as the present one changes nothing" {
+  var ledger = ledger_of(["A,,,A,2026-10-05"])
+  ledger.put(2, "A", 7)
+  ledger.put(5, "A", 9)
+  expect ledger.instruments[0].days == [Day.traded(7), :traded(9), :no_trading, :no_trading]
+}
+
+test "a name may pass from one instrument to another" {
+  heir = each("A,2026-10-05,,,", "A,,,B,2026-10-05", "C,2026-10-03,,A,2026-10-06")
+  var ledger = ledger_of(["B,,,A,2026-10-05", heir])
+  ledger.put(2, "A", 7)
+  ledger.put(5, "A", 9)
+  expect ledger.instruments[0].days == [Day.traded(7), :no_trading, :no_trading, :no_trading]
+  expect ledger.instruments[1].days[1] == :traded(9)
+  expect ledger.instruments[1].days[0] is not :traded(_)
+}
+
+test "a stray row under a name that was passed on is explained by its likeliest instrument" {
+  var ledger = ledger_of(["A,2026-10-07,,,", "B,,2026-10-05,A,2026-10-03"])
+  expect ledger.put(5, "A", 1) fails Stray.wrong_name(october(3))
+  expect ledger.put(6, "A", 1) fails Stray.not_listed
+
+  var swapped = ledger_of(["A,,,B,2026-10-05", "B,,,A,2026-10-05"])
+  expect swapped.put(3, each("A", "B"), 1) fails Stray.not_a_trading_day
+}
+
+test "a row that could be either of two instruments' counts for neither" {
+  rows = ["B,,,A,2026-10-05", each("A,,,,", "A,,,C,2026-10-02", "C,,,A,2026-10-06")]
+  var ledger = ledger_of(rows)
+  for _ in 0..2 { ledger.put(2, "A", 0) }
+  expect ledger.put(2, "A", 1) fails Stray.shared_name(0, 1)
+  expect ledger.instruments == ledger_of(rows).instruments
+
+  ledger.put(5, "A", 9)
+  expect ledger.instruments[1].days[1] == :traded(9)
+}

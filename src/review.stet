@@ -17,6 +17,11 @@ pub data Instrument {
   renaming: Renaming? = none,
 } where price is not none or days.all(day => day is :not_listed)
 
+pub fn Instrument.name_on(self, date: Date) -> Str {
+  if @renaming is some(renaming) and date < renaming.renamed_on { return renaming.former_name }
+  @name
+}
+
 pub data Rating { average: TradesPerDay, band: Band, tick: Tick }
 
 // A row of the report. An unrated instrument has no `rating`.
