@@ -16,9 +16,11 @@ import ./tick_table { TickTable }
 //   tick-review INSTRUMENTS TABLE --calendar DAYS --trades EXPORT [--trades EXPORT]...
 //   tick-review listings.csv table.csv --calendar days.csv --trades oct.csv --trades nov.csv
 // An export that lacks only some of a day's rows can't be detected, and those count as zero.
+// A renamed instrument's rows count under its former_name before renamed_on, and under its present
+// name from that date.
 data Options {
   // CSV with instrument, price, old_band, old_tick and a column for each date (with --calendar,
-  // no dates, but optional first_day and last_day)
+  // no dates, but optional first_day, last_day, former_name and renamed_on)
   instruments: cli.File,
   ticks: cli.File,          // CSV with band, min_trades, min_price and tick
   calendar: cli.File?,      // CSV with date, and a row for each trading day in the period

@@ -47,3 +47,4 @@ expect_exit 0 "$PROGRAM" --help
 expect_text out usage
 expect_text out '--calendar DAYS --trades EXPORT [--trades EXPORT]...'
 expect_text out "can't be detected"
+expect_text out 'former_name and renamed_on'
