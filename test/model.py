@@ -6,6 +6,7 @@ random conditions and a random sort order. Then it tries a quarter for a large v
 
 Then it does the same for exports. The model pivots them into date columns, or finds their first
 mistake, and the program has to give the same report from either form, or name that mistake.
+Date columns have only an instrument's present name, so a renaming mustn't change the report.
 """
 import datetime
 import functools
@@ -197,13 +198,36 @@ class Mistake(Exception):
 
 
 def is_listed(listing, date):
-    first, last = listing[4:]
+    first, last = listing[4:6]
     return (first == "" or first <= date) and (last == "" or date <= last)
+
+
+def name_on(listing, date):
+    """A listing may end with a former name and the date of its renaming."""
+    return listing[6] if len(listing) > 6 and date < listing[7] else listing[0]
+
+
+def why_stray(name, date, users, is_trading_day):
+    """Returns what the message has to say. `users` are the listings with that name, now or before."""
+    if not users:
+        return "among the instruments"
+    listed = [each for each in users if is_trading_day and is_listed(each, date)]
+    named = [each for each in users if name_on(each, date) == name]
+    owners = [each[0] for each in listed if each in named]
+    if owners:
+        return f"both {owners[0]} and {owners[1]} "
+    if listed or not named:
+        renamed_on = (listed or users)[0][7]
+        return f"until {renamed_on}" if date < renamed_on else f"renamed on {renamed_on}"
+    return "wasn't listed" if is_trading_day else "in the calendar"
 
 
 def pivot(calendar, listings, exports):
     """Returns the instruments with a cell for each date. `exports` maps file names to rows."""
-    by_name = {listing[0]: listing for listing in listings}
+    by_name = {}
+    for listing in listings:
+        for name in {listing[0], *listing[6:7]}:
+            by_name.setdefault(name, []).append(listing)
     start, end, trading_days = min(calendar), max(calendar), set(calendar)
     trades, places = {}, {}
     for file, rows in exports.items():
@@ -212,20 +236,18 @@ def pivot(calendar, listings, exports):
                 raise Mistake(f"{file}: line {line}, column trades: ")
             if date < start or date > end:
                 continue
-            stray = (
-                "among the instruments" if name not in by_name
-                else "in the calendar" if date not in trading_days
-                else "wasn't listed" if not is_listed(by_name[name], date)
-                else None
-            )
-            if stray and int(count) == 0:
-                continue
-            if stray:
-                raise Mistake(f"{file}: line {line}: {name} ", date, stray)
-            if (name, date) in places:
-                earlier = "line {1} of {0}".format(*places[name, date])
+            users = by_name.get(name, [])
+            owners = [each for each in users if name_on(each, date) == name and is_listed(each, date)]
+            if date not in trading_days or len(owners) != 1:
+                if int(count) == 0:
+                    continue
+                reason = why_stray(name, date, users, date in trading_days)
+                raise Mistake(f"{file}: line {line}: {name} ", date, reason)
+            slot = owners[0][0], date
+            if slot in places:
+                earlier = "line {1} of {0}".format(*places[slot])
                 raise Mistake(f"{file}: line {line}: {name} ", date, earlier)
-            trades[name, date], places[name, date] = count, (file, line)
+            trades[slot], places[slot] = count, (file, line)
 
     for date in sorted(trading_days - {date for _, date in trades}):
         if any(is_listed(listing, date) for listing in listings):
@@ -246,7 +268,10 @@ def check_exports(calendar, listings, rows, export_count):
     headings = ["instrument", "price", "old_band", "old_tick"]
     write_csv("table.csv", [["band", "min_trades", "min_price", "tick"]] + table)
     write_csv("days.csv", [["date"]] + [[date] for date in calendar])
-    write_csv("listings.csv", [headings + ["first_day", "last_day"]] + listings)
+    optional = ["first_day", "last_day"]
+    if any(len(listing) > 6 for listing in listings):
+        optional += ["former_name", "renamed_on"]
+    write_csv("listings.csv", [headings + optional] + listings)
     command = [os.environ["PROGRAM"], "listings.csv", "table.csv", "--calendar", "days.csv"]
     for file, part in exports.items():
         write_csv(file, [["date", "instrument", "trades"]] + part)
@@ -276,7 +301,7 @@ def random_count():
     return rng.choice("0 0 1 2 3 10 11 900 4294967295".split())
 
 
-def check_small_exports():
+def check_small_exports(with_renamings):
     """The dates cross the end of a year, and run past both ends of the period."""
     dates = [str(datetime.date(2026, 12, 27) + datetime.timedelta(n)) for n in range(10)]
     calendar = rng.sample(dates[1:-1], rng.randint(1, 6))
@@ -286,9 +311,11 @@ def check_small_exports():
         listing += [rng.choice([date, ""]) for date in sorted(rng.choices(dates, k=2))]
         if not any(is_listed(listing, date) for date in calendar) and rng.random() < 0.5:
             listing[1] = ""
+        if with_renamings:  # The former name may be any instrument's name, even its own.
+            listing += [rng.choice(NAMES), rng.choice(dates)] if rng.random() < 0.7 else ["", ""]
         listings.append(listing)
 
-    listed = [(d, each[0]) for each in listings for d in calendar if is_listed(each, d)]
+    listed = [(d, name_on(each, d)) for each in listings for d in calendar if is_listed(each, d)]
     rows = [[date, name, random_count()] for date, name in listed if rng.random() < 0.85]
     for _ in range(rng.randrange(20)):
         date, name = rng.choice(dates), rng.choice(NAMES)
@@ -296,7 +323,7 @@ def check_small_exports():
             is_outside = not min(calendar) <= date <= max(calendar)
             rows += [[date, name, random_count() if is_outside else "0"]] * rng.randint(1, 2)
     for _ in range(rng.choice([0, 0, 1, 3])):
-        name = rng.choice([each[0] for each in listings] + ["GONE"])
+        name = rng.choice([name_on(each, rng.choice(dates)) for each in listings] + ["GONE"])
         count = random_count() if rng.random() < 0.9 else rng.choice(["", "n/a", "4294967296"])
         rows.append([rng.choice(dates + calendar), name, count])
     return check_exports(calendar, listings, rows, rng.randint(1, 3))
@@ -306,8 +333,10 @@ def check_a_year_of_exports():
     year = (datetime.date(2026, 1, 1) + datetime.timedelta(n) for n in range(365))
     calendar = [str(date) for date in year if date.weekday() < 5]
     listings = [[f"I{n}", rng.choice(PRICES), "2", "0.01", "", ""] for n in range(10_000)]
+    for n, listing in enumerate(listings):
+        listing += [f"WAS{n}", rng.choice(calendar)] if n % 10 == 0 else ["", ""]
     counts = [str(n) for n in range(1200)]
-    rows = [(date, each[0], rng.choice(counts)) for each in listings for date in calendar]
+    rows = [(date, name_on(each, date), rng.choice(counts)) for each in listings for date in calendar]
     assert check_exports(calendar, listings, rows, 12)
 
 
@@ -330,6 +359,7 @@ for run in range(1200):
 
 check(50_000, 92, USUAL_CONDITIONS[:1], [("new_band", 1), ("price", -1)])
 
-reports = sum(check_small_exports() for _ in range(1500))
-assert 500 < reports < 1000, f"{reports} of the reviews gave a report, so one kind is hardly tried"
+for with_renamings in (False, True):
+    reports = sum(check_small_exports(with_renamings) for _ in range(1500))
+    assert 500 < reports < 1000, f"{reports} reviews gave a report, so one kind is hardly tried"
 check_a_year_of_exports()
