@@ -130,6 +130,7 @@ pub fn read_instruments(text: Str, trading_days: Calendar? = none) -> List<Instr
   }
 
   day_columns = if trading_days is none { find_day_columns(reader.names) } else { [] }
+  has_renamings = csv.column_names<RenamingCells>().any(name => reader.names.has(name))
   var instruments = List<Instrument>(), line_of = Map<Text, Int>()
   while next_record<Listing>(edit reader) is some(listing) {
     invariant every instrument in instruments { line_of.has(instrument.name) }
@@ -149,7 +150,12 @@ pub fn read_instruments(text: Str, trading_days: Calendar? = none) -> List<Instr
     instruments.push(match trading_days {
       none => read_instrument(name, listing, reader, day_columns)
       some(days) => {
-        renaming = read_renaming(decode<RenamingCells>(reader), line)
+        renaming = if has_renamings {
+          read_renaming(decode<RenamingCells>(reader), line)
+        } else {
+          none
+        }
+
         listed_instrument(name, renaming, listing, decode<ListedDates>(reader), days, line)
       }
     })

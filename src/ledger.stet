@@ -27,8 +27,10 @@ data Slot { instrument: Size, day: Size }
 pub type Ledger {
   pub readonly trading_days: Calendar,
   pub readonly instruments: List<Instrument>,
+  position_of: Map<Text, Size>,
 
-  // The positions of the instruments that have each name, as their present or their former one.
+  // For each name in a renaming, the instruments that have it as their present or former name.
+  // Other names are left out, since `position_of` finds their one instrument more quickly.
   users_of: Map<Text, List<Size>>,
   place_of: Map<Slot, Place>,
 
@@ -36,7 +38,8 @@ pub type Ledger {
   pub readonly rows: ProofOnly<List<ExportRow>>,
 }
   claim every instrument in @instruments { instrument.days.size == @trading_days.dates.size }
-  claim @instruments.all_distinct(instrument => instrument.name)
+  claim every at, instrument in @instruments { @position_of.get(instrument.name) == at }
+  claim every name, at in @position_of { at < @instruments.size and @instruments[at].name == name }
   claim every at, instrument in @instruments { is_indexed(instrument, at, @users_of) }
   claim every _, users in @users_of {
     every at in users { at < @instruments.size }
@@ -60,9 +63,11 @@ pub type Ledger {
   }
 
 spec fn is_indexed(instrument: Instrument, at: Int, users_of: Map<Text, List<Size>>) -> Bool {
-  (users_of.get(instrument.name) is some(users) and users.has(at))
+  (if users_of.get(instrument.name) is some(users) { users.has(at) })
     and if instrument.renaming is some(renaming) {
-      users_of.get(renaming.former_name) is some(former_users) and former_users.has(at)
+      users_of.has(instrument.name)
+        and users_of.get(renaming.former_name) is some(former_users)
+        and former_users.has(at)
     }
 }
 
@@ -120,15 +125,32 @@ pub fn Ledger.new(take trading_days: Calendar, take instruments: List<Instrument
   claim result.trading_days.dates == trading_days.dates and result.instruments == instruments
   claim result.rows.size == 0
 
-  var users_of = Map<Text, List<Size>>()
-  for at, instrument in instruments {
-    users_of.get_or_insert(instrument.name, []).push(at)
-    if instrument.renaming is some(renaming) {
-      users_of.get_or_insert(renaming.former_name, []).push(at)
-    }
+  var position_of = Map<Text, Size>()
+  for at, instrument in instruments { position_of[instrument.name] = at }
+
+  users_of = users_of_renamed_names(instruments)
+  Ledger { trading_days, instruments, position_of, users_of, place_of: Map(), rows: proof_only([]) }
+}
+
+fn users_of_renamed_names(instruments: [Instrument]) -> Map<Text, List<Size>> {
+  claim every at, instrument in instruments { is_indexed(instrument, at, result) }
+  claim every _, users in result {
+    every at in users { at < instruments.size }
   }
 
-  Ledger { trading_days, instruments, users_of, place_of: Map(), rows: proof_only([]) }
+  var users_of = Map<Text, List<Size>>()
+  for instrument in instruments {
+    renaming = instrument.renaming else continue
+    users_of[instrument.name] = []
+    users_of[renaming.former_name] = []
+  }
+
+  for at, instrument in instruments {
+    if edit users_of.get(instrument.name) is some(users) { users.push(at) }
+    if instrument.renaming is some(renaming) { users_of[renaming.former_name].push(at) }
+  }
+
+  users_of
 }
 
 // Whether these are the positions of the row's instrument and date, and it was listed that day.
@@ -149,7 +171,14 @@ fn Ledger.slot_for(self, row: ExportRow) -> Slot {
   claim fails == @is_stray(row)
   claim if succeeds { @belongs_in(row, result.instrument, result.day) }
 
-  users = @users_of.get(row.instrument) else fail Stray.unknown_instrument
+  if @users_of.get(row.instrument) is some(users) { return @slot_among(row, users) }
+  instrument = @position_of.get(row.instrument) else fail Stray.unknown_instrument
+  day = @trading_days.position(row.date) else fail Stray.not_a_trading_day
+  if not @is_listed(instrument, day) { fail Stray.not_listed }
+  Slot { instrument, day }
+}
+
+fn Ledger.slot_among(self, row: ExportRow, users: [Size]) -> Slot {
   day = @trading_days.position(row.date) else fail @why_stray(row, users, none)
   owner = users.first_where(at => @fits(row, at, day)) else fail @why_stray(row, users, day)
   if users.first_where(at => at != owner and @fits(row, at, day)) is some(other) {
