@@ -182,6 +182,13 @@ fn read_name_or_empty(cell: Str, line: Int, column: Str) -> Str {
 
 // Returns none if both cells are empty.
 fn read_renaming(cells: RenamingCells, line: Int) -> Renaming? {
+  claim if read_name_or_empty(cells.former_name, line, "former_name") returns name {
+    fails == (name.is_empty() != (cells.renamed_on is none))
+      and if succeeds {
+        result == cells.renamed_on.map(renamed_on => Renaming { former_name: name, renamed_on })
+      }
+  }
+
   former_name = read_name_or_empty(cells.former_name, line, "former_name")
   renamed_on = cells.renamed_on else {
     if former_name.is_empty() { return none }

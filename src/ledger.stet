@@ -62,13 +62,16 @@ pub type Ledger {
     }
   }
 
+spec fn has_its_keys(instrument: Instrument, users_of: Map<Text, List<Size>>) -> Bool {
+  if instrument.renaming is some(renaming) {
+    users_of.has(instrument.name) and users_of.has(renaming.former_name)
+  }
+}
+
 spec fn is_indexed(instrument: Instrument, at: Int, users_of: Map<Text, List<Size>>) -> Bool {
-  (if users_of.get(instrument.name) is some(users) { users.has(at) })
-    and if instrument.renaming is some(renaming) {
-      users_of.has(instrument.name)
-        and users_of.get(renaming.former_name) is some(former_users)
-        and former_users.has(at)
-    }
+  has_its_keys(instrument, users_of)
+    and (if users_of.get(instrument.name) is some(users) { users.has(at) })
+    and if instrument.renaming is some(renaming) { users_of[renaming.former_name].has(at) }
 }
 
 // Whether the row has the instrument's name for its date.
@@ -80,11 +83,14 @@ pub spec fn is_named_in(instrument: Instrument, row: ExportRow) -> Bool {
   }
 }
 
-// Whether the row is dated on one of the instrument's days, and has its name for that date.
-pub spec fn owns(instrument: Instrument, row: ExportRow, trading_days: Calendar) -> Bool {
-  is_named_in(instrument, row) and any at, date in trading_days.dates {
-    date == row.date and at < instrument.days.size and instrument.days[at] is not :not_listed
+pub spec fn is_listed_on(instrument: Instrument, date: Date, trading_days: Calendar) -> Bool {
+  any at, day in trading_days.dates {
+    day == date and at < instrument.days.size and instrument.days[at] is not :not_listed
   }
+}
+
+pub spec fn owns(instrument: Instrument, row: ExportRow, trading_days: Calendar) -> Bool {
+  is_named_in(instrument, row) and is_listed_on(instrument, row.date, trading_days)
 }
 
 spec fn has_one_owner(row: ExportRow, instruments: [Instrument], trading_days: Calendar) -> Bool {
@@ -94,7 +100,11 @@ spec fn has_one_owner(row: ExportRow, instruments: [Instrument], trading_days: C
 }
 
 pub spec fn own_trades(instrument: Instrument, rows: [ExportRow], trading_days: Calendar) -> Int {
-  rows.sum(row => if owns(instrument, row, trading_days) { Int(row.trades) } else { 0 })
+  rows.sum(row => own_share(instrument, row, trading_days))
+}
+
+pub spec fn own_share(instrument: Instrument, row: ExportRow, trading_days: Calendar) -> Int {
+  if owns(instrument, row, trading_days) { Int(row.trades) } else { 0 }
 }
 
 // Whether they're the same instruments, listed on the same days, whatever their trades.
@@ -139,13 +149,19 @@ fn users_of_renamed_names(instruments: [Instrument]) -> Map<Text, List<Size>> {
   }
 
   var users_of = Map<Text, List<Size>>()
-  for instrument in instruments {
+  for at, instrument in instruments {
+    invariant every _, users in users_of { users.size == 0 }
+    invariant every i in 0..at { has_its_keys(instruments[i], users_of) }
+
     renaming = instrument.renaming else continue
     users_of[instrument.name] = []
     users_of[renaming.former_name] = []
   }
 
   for at, instrument in instruments {
+    invariant every each_one in instruments { has_its_keys(each_one, users_of) }
+    invariant every i in 0..at { is_indexed(instruments[i], i, users_of) }
+
     if edit users_of.get(instrument.name) is some(users) { users.push(at) }
     if instrument.renaming is some(renaming) { users_of[renaming.former_name].push(at) }
   }
@@ -179,6 +195,14 @@ fn Ledger.slot_for(self, row: ExportRow) -> Slot {
 }
 
 fn Ledger.slot_among(self, row: ExportRow, users: [Size]) -> Slot {
+  proved require every at in users { at < @instruments.size }
+  proved require every at, instrument in @instruments {
+    if is_named_in(instrument, row) { users.has(at) }
+  }
+
+  claim fails == @is_stray(row)
+  claim if succeeds { @belongs_in(row, result.instrument, result.day) }
+
   day = @trading_days.position(row.date) else fail @why_stray(row, users, none)
   owner = users.first_where(at => @fits(row, at, day)) else fail @why_stray(row, users, day)
   if users.first_where(at => at != owner and @fits(row, at, day)) is some(other) {
@@ -189,6 +213,10 @@ fn Ledger.slot_among(self, row: ExportRow, users: [Size]) -> Slot {
 }
 
 fn Ledger.fits(self, row: ExportRow, instrument: Size, day: Size) -> Bool {
+  claim if @trading_days.dates.get(day) == row.date {
+    result == owns(@instruments[instrument], row, @trading_days)
+  }
+
   @is_listed(instrument, day) and @instruments[instrument].name_on(row.date) == row.instrument
 }
 
@@ -280,4 +308,43 @@ pub proof fn order_of_rows_is_ignored(a: Ledger, b: Ledger, at: Size, ticks: Tic
   require is_permutation(a.rows, b.rows)
 
   claim review.review(a.instruments[at], ticks) == review.review(b.instruments[at], ticks)
+
+  spec days = a.trading_days
+  prove every row in b.rows {
+    owns(a.instruments[at], row, days) == owns(b.instruments[at], row, b.trading_days)
+  }
+
+  prove own_trades(a.instruments[at], a.rows, days) == own_trades(a.instruments[at], b.rows, days)
+  prove total_trades(a.instruments[at].days) == total_trades(b.instruments[at].days)
+}
+
+// A renamed instrument gets the same row as if it had always had its present name. `plain` has it
+// with no renaming, and has each of its trades under the present name.
+pub proof fn renaming_is_ignored(renamed: Ledger, plain: Ledger, at: Size, ticks: TickTable) {
+  require renamed.trading_days.dates == plain.trading_days.dates
+  require at < renamed.instruments.size, at < plain.instruments.size
+  require same_listing(
+    Instrument { ..renamed.instruments[at], renaming: none },
+    plain.instruments[at],
+  )
+  require renamed.rows.size == plain.rows.size
+  require every i, row in renamed.rows {
+    plain.rows[i].date == row.date
+      and plain.rows[i].trades == row.trades
+      and if row.trades > 0
+          and is_listed_on(renamed.instruments[at], row.date, renamed.trading_days) {
+            (plain.rows[i].instrument == plain.instruments[at].name)
+              == is_named_in(renamed.instruments[at], row)
+          }
+  }
+
+  claim review.review(renamed.instruments[at], ticks) == review.review(plain.instruments[at], ticks)
+
+  spec before =
+    renamed.rows.map(row => own_share(renamed.instruments[at], row, renamed.trading_days))
+  spec after = plain.rows.map(row => own_share(plain.instruments[at], row, plain.trading_days))
+  prove every i in 0..before.size { before[i] == after[i] }
+  prove before == after
+  prove total_trades(renamed.instruments[at].days) == before.sum()
+  prove total_trades(plain.instruments[at].days) == after.sum()
 }
