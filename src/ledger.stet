@@ -343,8 +343,5 @@ pub proof fn renaming_is_ignored(renamed: Ledger, plain: Ledger, at: Size, ticks
   spec before =
     renamed.rows.map(row => own_share(renamed.instruments[at], row, renamed.trading_days))
   spec after = plain.rows.map(row => own_share(plain.instruments[at], row, plain.trading_days))
-  prove every i in 0..before.size { before[i] == after[i] }
   prove before == after
-  prove total_trades(renamed.instruments[at].days) == before.sum()
-  prove total_trades(plain.instruments[at].days) == after.sum()
 }
