@@ -68,13 +68,27 @@ are the first and last dates on which the instrument was listed. These needn't b
 the period, and an empty cell means no limit. An instrument's days are the calendar's days on which
 it was listed. With none it's unrated, and only then may it have no price.
 
+**A renamed instrument** is listed once, under its present name, and fills two more optional
+columns. `former_name` is its earlier name, and `renamed_on` is the first date under the present
+one, which needn't be a trading day or in the period. A row fills both or neither.
+
+    instrument,price,old_band,old_tick,former_name,renamed_on
+    ALDER,142.6,3,0.2,,
+    WILLOW,100,2,0.5,SALLOW,2026-10-05
+
+Here the exports' rows for SALLOW before 5 October count for WILLOW, as do those for WILLOW from
+that date. Its days are still set by `first_day` and `last_day` alone. The report, conditions and
+sorting see only the present name. If another instrument takes over a name, give it a `first_day` or
+a renaming of its own, so that the two don't have the name on the same day.
+
 **Each export** has `date`, `instrument` and `trades`, which is a whole number, and never empty or
 `n/a`. Several exports are read as one. An instrument's day with no row counts as zero.
 
 1. A row dated before or after the period is passed over.
-2. A row in the period is stray if its instrument isn't among the instruments, its date isn't in the
-   calendar, or the instrument wasn't listed that day. It's passed over if it has 0 trades, and is
-   otherwise a mistake.
+2. A row in the period is stray if its instrument isn't among the instruments, it has the wrong one
+   of the instrument's two names for its date, its date isn't in the calendar, or the instrument
+   wasn't listed that day. So is a row whose name two listed instruments had that day. It's passed
+   over if it has 0 trades, and is otherwise a mistake.
 3. Of the rows that remain, two for the same instrument and date are a mistake, even if they agree.
 4. It's a mistake if no row remains for a calendar day on which some instrument was listed, since an
    export is probably missing. If the day really was quiet, add one row with 0 trades for an
@@ -119,7 +133,9 @@ values go last in either direction, and rows that tie stay in the file's order.
   each of the columns that it's read with, from that column's cell.
 - With a calendar, an instrument's days are exactly the calendar's days between the listing dates
   that it's read with, both included.
-- There are as many instruments as rows read, and no two have the same name.
+- Once its two cells have been read, a renaming is refused if just one is empty, and is otherwise
+  what they say.
+- There are as many instruments as rows read, and no two have the same present name.
 - A table's rows are accepted if, and only if, they follow the rules above and no price range is
   given twice.
 
@@ -129,7 +145,10 @@ accepting every valid file.
 
 **Counting the exports' rows** is proved, once they've been read:
 - Every trade dated in the period is counted exactly once, for its own instrument, or its row is
-  refused. A row is refused just when rule 2 or 3 above says so.
+  refused. Its own is the only one that was listed under the row's name on its date. A row is
+  refused just when rule 2 or 3 above says so.
+- A renamed instrument gets the same review as it would with no renaming and its trades all under
+  its present name, if the rows are accepted both ways.
 - No row changes which days an instrument's average is over.
 - If the same rows are accepted in two orders, each instrument gets the same review from both.
 - The missing day that's found is the earliest, and one is found whenever rule 4 says so.
@@ -160,5 +179,6 @@ of one kind when they're sorted, and that a column needs no more than 8 decimal 
 
 test/model.py compares whole reports with a separate model of the spec. It tries 1,200 small reviews
 with random tables, conditions and sort orders, and one of 50,000 instruments over 92 days. It also
-tries 1,500 small reviews from exports, shuffled, split and often with mistakes, and a year of 10,000
-instruments. Each has to give the same report as its date columns, or name the first mistake.
+tries 3,000 small reviews from exports, shuffled, split and often with mistakes, half of them with
+renamings, and a year of 10,000 instruments. Each has to give the same report as its date columns, or
+name the first mistake.
