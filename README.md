@@ -178,7 +178,7 @@ nested too deeply, can read a row's numbers and is true or false of it, that a f
 of one kind when they're sorted, and that a column needs no more than 8 decimal places.
 
 test/model.py compares whole reports with a separate model of the spec. It tries 1,200 small reviews
-with random tables, conditions and sort orders, and one of 50,000 instruments over 92 days. It also
-tries 3,000 small reviews from exports, shuffled, split and often with mistakes, half of them with
-renamings, and a year of 10,000 instruments. Each has to give the same report as its date columns, or
-name the first mistake.
+with random tables, conditions and sort orders. It also tries 3,000 small reviews from exports,
+shuffled, split and often with mistakes, half of them with renamings. Each has to give the same report
+as its date columns, or name the first mistake. test/large.py does the same for 50,000 instruments
+over 92 days, and for a year of exports for 10,000.

@@ -2,7 +2,7 @@
 """Compares $PROGRAM's whole report with a plain model of the spec, in exact fractions.
 
 It tries many small random reviews, whose averages and prices often fall on a boundary, each with
-random conditions and a random sort order. Then it tries a quarter for a large venue.
+random conditions and a random sort order. large.py tries the full-size ones.
 
 Then it does the same for exports. The model pivots them into date columns, or finds their first
 mistake, and the program has to give the same report from either form, or name that mistake.
@@ -348,18 +348,16 @@ USUAL_CONDITIONS = [
     ("average >= 2.5", lambda row: row["days"] > 0 and row["average"] >= Fraction(5, 2)),
 ]
 
-for run in range(1200):
-    fields = rng.sample(FIELDS + FLAGS, rng.randrange(4))
-    order = [(field, rng.choice([1, -1])) for field in fields]
-    if run < 300:
-        conditions = [rng.choice(USUAL_CONDITIONS)]
-    else:
-        conditions = [random_condition() for _ in range(rng.choice([1, 1, 1, 2, 3]))]
-    check(rng.randrange(40), rng.randrange(7), conditions, order)
+if __name__ == "__main__":
+    for run in range(1200):
+        fields = rng.sample(FIELDS + FLAGS, rng.randrange(4))
+        order = [(field, rng.choice([1, -1])) for field in fields]
+        if run < 300:
+            conditions = [rng.choice(USUAL_CONDITIONS)]
+        else:
+            conditions = [random_condition() for _ in range(rng.choice([1, 1, 1, 2, 3]))]
+        check(rng.randrange(40), rng.randrange(7), conditions, order)
 
-check(50_000, 92, USUAL_CONDITIONS[:1], [("new_band", 1), ("price", -1)])
-
-for with_renamings in (False, True):
-    reports = sum(check_small_exports(with_renamings) for _ in range(1500))
-    assert 500 < reports < 1000, f"{reports} reviews gave a report, so one kind is hardly tried"
-check_a_year_of_exports()
+    for with_renamings in (False, True):
+        reports = sum(check_small_exports(with_renamings) for _ in range(1500))
+        assert 500 < reports < 1000, f"{reports} reviews gave a report, so one kind is hardly tried"
