@@ -118,8 +118,17 @@ so `new_band != old_band` is true if both are missing. Use `band_changed`, which
 values go last in either direction, and rows that tie stay in the file's order.
 
 ## What's proved, and what's tested
-**The review** is proved for every table and instrument, once they've been read:
-- It always gives a row, with no crash or overflow, however many days and trades there are.
+The proofs cover the work between reading the files and laying out the report. A mistake at either
+end could still give a wrong report, and these jobs are only tested:
+- **Most of reading the files:** splitting them into rows and cells, checking headings, reading
+  names, dates, prices, ticks, bands and thresholds, and accepting every valid file. So is passing
+  the right cells to the proved parts below, and counting the rows of every export.
+- **Conditions:** reading and passing on `--where` and `--sort`, and whether a row meets a condition.
+- **Laying out the report:** that each row gets its line, with the right digits in the right columns.
+- **Mistakes:** that a message names the right one and where it is, and which exit code it gets.
+
+**Bands and ticks** are proved for every table and instrument:
+- Each instrument gets a result, with no crash or overflow, however many days and trades there are.
 - An instrument with more average daily trades never gets a lower band than one with fewer.
 - Its band is the highest whose threshold its exact average reaches. Days without trading count as
   zero in that average.
@@ -128,54 +137,39 @@ values go last in either direction, and rows that tie stay in the file's order.
 - It's unrated if, and only if, it has no days in the period.
 
 **Reading** is proved in these parts:
-- A day's cell, less its spaces, means just what the table above says, and anything else is refused.
-- Without a calendar, every column but the four named ones is taken as a day. A row gets a day for
-  each of the columns that it's read with, from that column's cell.
-- With a calendar, an instrument's days are exactly the calendar's days between the listing dates
-  that it's read with, both included.
-- Once its two cells have been read, a renaming is refused if just one is empty, and is otherwise
-  what they say.
-- There are as many instruments as rows read, and no two have the same present name.
-- A table's rows are accepted if, and only if, they follow the rules above and no price range is
-  given twice.
+- A day's cell means just what "The files" says, and anything else is refused.
+- Without a calendar, every column but the four named ones is a day.
+- With a calendar, an instrument's days are exactly the calendar's days from its `first_day` to its
+  `last_day`.
+- A renaming with only one of its two cells filled is refused. With both, it's kept as given.
+- Each row that's read gives one instrument, and no two have the same present name.
+- A table is accepted if, and only if, its bands and ranges follow the rules in "The files" and no
+  range is given twice.
 
-The rest of reading is only tested: splitting a file into rows and cells, checking its headings,
-reading names, dates, prices, ticks, bands and thresholds, putting those parts together, and
-accepting every valid file.
-
-**Counting the exports' rows** is proved, once they've been read:
-- Every trade dated in the period is counted exactly once, for its own instrument, or its row is
-  refused. Its own is the only one that was listed under the row's name on its date. A row is
-  refused just when rule 2 or 3 above says so.
-- A renamed instrument gets the same review as it would with no renaming and its trades all under
-  its present name, if the rows are accepted both ways.
+**Counting the exports' rows** is proved:
+- Every trade dated in the period is counted exactly once, for the one instrument that was listed
+  under that name on that date, or else its row is refused.
+- A well-formed row is refused just when rule 2 or 3 of "Reviewing from exports" says so.
+- A day is reported as missing just when rule 4 says so, and it's the earliest such day.
 - No row changes which days an instrument's average is over.
-- If the same rows are accepted in two orders, each instrument gets the same review from both.
-- The missing day that's found is the earliest, and one is found whenever rule 4 says so.
+- The order of the rows doesn't change any instrument's result, if both orders are accepted.
+- A renamed instrument gets the same result as if it had always had its present name, if the rows
+  are accepted both ways.
 
-It's only tested that the rows which are counted are those of all the files, that exports give the
-same report as date columns, and that a message names the right mistake and where it is.
+That exports give the same report as date columns is only tested.
 
-**The report's rows** are proved too:
-- Each field has the exact value that the review gave. `band_changed` and `tick_changed` are true
-  just when the old and new values differ, and `unrated` just when there's no new band or tick.
-- The report has every instrument that meets all the conditions, once, and no other. Whether a row
-  meets one condition is only tested.
+**Picking and sorting rows** is proved:
+- Every instrument that meets all the conditions is picked, once, and no other is.
 - Rows are in order of each sort field in turn, with missing values last and ties in the file's order.
-
-Reading the text of `--where` and `--sort`, and passing on what was read, are only tested. So is
-laying the rows out as text.
+- Each field holds exactly the value that was read or worked out. `band_changed` and `tick_changed`
+  are true just when the old and new values differ, and `unrated` just when there's no new band.
 
 **The command** is proved to print no report if a file, a condition or a sort order was refused, or
-if a day is missing from the exports. Once its options are accepted, it exits with 0 only if it has
-printed the whole report for the instruments and the table that it read. Which other code it exits
-with is only tested.
+if a day is missing from the exports. A review exits with 0 only if all the text that was laid out
+has been written.
 
-Only the review is proved never to crash. Elsewhere these are checked at run time, and would end the
-run before it printed anything: that a row has a cell for each heading, that an instrument has each of
-the calendar's days, that a missing day has a line and a repeated row a file, that a condition isn't
-nested too deeply, can read a row's numbers and is true or false of it, that a field's values are all
-of one kind when they're sorted, and that a column needs no more than 8 decimal places.
+The command as a whole isn't proved never to crash. It makes checks as it runs, and one that failed
+would end the run before any of the report was printed.
 
 test/model.py compares whole reports with a separate model of the spec. It tries 1,200 small reviews
 with random tables, conditions and sort orders. It also tries 3,000 small reviews from exports,
