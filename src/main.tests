@@ -748,3 +748,56 @@ test "trades that could be either of two instruments' stop the review" with scen
     )
   })
 }
+
+fn warning(message: Str) -> Text { "tick-review: warning: {message}\n" }
+
+fn quiet_warning(dates: Str) -> Text {
+  warning("no instrument had a trade on {dates}. Each such day counts as zero in the averages")
+}
+
+fn example_export_without(date: Str) -> Text {
+  text = example_export.utf8() else panic("it's text")
+  text.lines().filter(line => not line.starts_with(date)).join("\n") + "\n"
+}
+
+test "a day whose rows are all 0 counts as zero, with a warning" with scenarios {
+  expected = """
+    instrument   price  days  average  old_band  new_band  old_tick  new_tick
+    ALDER       142.60     4   488.75         3         3     0.200     0.200
+    BIRCH       100.00     4     8.75         2         1     0.050     1.000
+    CEDAR       250.50     4     6.00         2         1     0.500     1.000
+    HAZEL         8.35     4    75.75         3         2     0.002     0.005
+    LARCH        36.20     2    45.00         -         2         -     0.050
+    MAPLE         0.84     4     0.00         1         1     0.010     0.010
+    ROWAN            -     0        -         2   unrated     0.050         -
+
+    """
+  zeros = ["ALDER", "BIRCH", "CEDAR", "HAZEL", "LARCH"].map(name => "2026-10-06,{name},0\n")
+  with_tool(() => {
+    write_file("october.csv", example_export_without("2026-10-06") + zeros.join(""))
+    expect run_exports() == CommandResult { stdout: expected, stderr: quiet_warning("2026-10-06") }
+  })
+}
+
+test "a date column with no trades counts as zero, with a warning" with scenarios {
+  expected = """
+    instrument  price  days  average  old_band  new_band  old_tick  new_tick
+    ALDER       142.6     4   488.75         4         3       0.1       0.2
+
+    """
+  with_tool(() => {
+    write_file(
+      "instruments.csv",
+      """
+        instrument,price,old_band,old_tick,2026-10-01,2026-10-02,2026-10-03,2026-10-05
+        ALDER,142.6,4,0.1,710,655,,590
+        BIRCH,100,2,0.5,20,,0,20
+        LARCH,36.2,,,n/a,n/a,n/a,90
+        ROWAN,,2,0.05,n/a,n/a,n/a,n/a
+
+        """,
+    )
+    expect run_review("-w 'new_band < old_band'")
+      == CommandResult { stdout: expected, stderr: quiet_warning("2026-10-03") }
+  })
+}
