@@ -7,6 +7,8 @@ random conditions and a random sort order. large.py tries the full-size ones.
 Then it does the same for exports. The model pivots them into date columns, or finds their first
 mistake, and the program has to give the same report from either form, or name that mistake.
 Date columns have only an instrument's present name, so a renaming mustn't change the report.
+
+Beside each report, standard error has to have just the warnings that the model expects.
 """
 import datetime
 import functools
@@ -159,12 +161,35 @@ def write_csv(path, rows):
         file.writelines(",".join(row) + "\n" for row in rows)
 
 
+def quiet_day_warnings(dates, instruments):
+    """A warning is modelled as the dates and counts that its line gives, in order."""
+    quiet = []
+    for at, date in enumerate(dates, 4):
+        cells = [each[at] for each in instruments if each[at] != "n/a"]
+        if cells and sum(int(cell or 0) for cell in cells) == 0:
+            quiet.append(date)
+    return [sorted(quiet)] if quiet else []
+
+
+def run(command):
+    # Even the largest review has to take seconds.
+    return subprocess.run(command, capture_output=True, encoding="utf-8", timeout=60)
+
+
+def check_warnings(outcome, expected):
+    lines = outcome.stderr.splitlines()
+    given = [re.findall(r"\d{4}-\d\d-\d\d|\d+ rows?", line) for line in lines]
+    assert (outcome.returncode, given) == (0, expected), (outcome.args, outcome.stderr, expected)
+    assert all(line.startswith("tick-review: warning: ") for line in lines), lines
+
+
 def check(instrument_count, day_count, conditions, order):
     """`order` lists the fields to sort by, each with 1, or -1 for descending."""
     table = random_table()
     names = NAMES + [f"{rng.choice(NAMES)}{n}" for n in range(instrument_count)]
     instruments = [random_instrument(name, day_count) for name in rng.sample(names, instrument_count)]
     dates = [str(datetime.date(2026, 10, 1) + datetime.timedelta(n)) for n in range(day_count)]
+    rng.shuffle(dates)
     write_csv("table.csv", [["band", "min_trades", "min_price", "tick"]] + table)
     write_csv("in.csv", [["instrument", "price", "old_band", "old_tick"] + dates] + instruments)
 
@@ -179,7 +204,9 @@ def check(instrument_count, day_count, conditions, order):
     command = [os.environ["PROGRAM"], "in.csv", "table.csv", "--sort", sort]
     for typed, _ in conditions:
         command += ["--where", typed]
-    check_report(subprocess.check_output(command, encoding="utf-8"), expected, command)
+    outcome = run(command)
+    check_warnings(outcome, quiet_day_warnings(dates, instruments))
+    check_report(outcome.stdout, expected, command)
 
 
 def check_report(report, expected, command):
@@ -277,8 +304,7 @@ def check_exports(calendar, listings, rows, export_count):
         write_csv(file, [["date", "instrument", "trades"]] + part)
         command += ["--trades", file]
 
-    # Even the largest review has to take seconds.
-    outcome = subprocess.run(command, capture_output=True, encoding="utf-8", timeout=60)
+    outcome = run(command)
     try:
         instruments = pivot(calendar, listings, exports)
     except Mistake as mistake:
@@ -288,12 +314,14 @@ def check_exports(calendar, listings, rows, export_count):
         assert all(part in outcome.stderr for part in parts), (outcome, mistake)
         return False
 
-    assert (outcome.returncode, outcome.stderr) == (0, ""), outcome
+    quiet = quiet_day_warnings(calendar, instruments)
+    check_warnings(outcome, quiet)
     exact_table = [[Fraction(cell) for cell in row] for row in table]
     check_report(outcome.stdout, [review(each, exact_table) for each in instruments], command)
     write_csv("in.csv", [headings + calendar] + instruments)
-    from_columns = subprocess.check_output([command[0], "in.csv", "table.csv"], encoding="utf-8")
-    assert outcome.stdout == from_columns, command
+    from_columns = run([command[0], "in.csv", "table.csv"])
+    check_warnings(from_columns, quiet)
+    assert outcome.stdout == from_columns.stdout, command
     return True
 
 
@@ -349,10 +377,10 @@ USUAL_CONDITIONS = [
 ]
 
 if __name__ == "__main__":
-    for run in range(1200):
+    for attempt in range(1200):
         fields = rng.sample(FIELDS + FLAGS, rng.randrange(4))
         order = [(field, rng.choice([1, -1])) for field in fields]
-        if run < 300:
+        if attempt < 300:
             conditions = [rng.choice(USUAL_CONDITIONS)]
         else:
             conditions = [random_condition() for _ in range(rng.choice([1, 1, 1, 2, 3]))]
