@@ -112,14 +112,23 @@ data RenamingCells { former_name: Text = "", renamed_on: Date? }
 
 RenamingCells is csv.Csv
 
+// Each instrument has a day for each of `dates`, in the same order, which needn't be date order.
+pub data Period { dates: List<Date>, instruments: List<Instrument> }
+
 // With a calendar, each instrument gets the calendar's days, and no trades yet.
-pub fn read_instruments(text: Str, trading_days: Calendar? = none) -> List<Instrument> {
-  claim if succeeds { result.all_distinct(instrument => instrument.name) }
+pub fn read_instruments(text: Str, trading_days: Calendar? = none) -> Period {
+  claim if succeeds {
+    result.instruments.all_distinct(instrument => instrument.name)
+  }
+
+  claim if succeeds {
+    every instrument in result.instruments { instrument.days.size == result.dates.size }
+  }
 
   // No row is passed over. The extra call is the one that finds the end of the file.
-  claim if succeeds { next_record.calls.size == result.size + 1 }
+  claim if succeeds { next_record.calls.size == result.instruments.size + 1 }
   claim if succeeds and trading_days is some(days) {
-    every instrument in result { ledger.is_blank(instrument, days) }
+    every instrument in result.instruments { ledger.is_blank(instrument, days) }
   }
 
   columns = csv.column_names<Listing>()
@@ -130,10 +139,12 @@ pub fn read_instruments(text: Str, trading_days: Calendar? = none) -> List<Instr
   }
 
   day_columns = if trading_days is none { find_day_columns(reader.names) } else { [] }
+  dates = trading_days?.dates else day_columns.map(column => column.date)
   has_renamings = csv.column_names<RenamingCells>().any(name => reader.names.has(name))
   var instruments = List<Instrument>(), line_of = Map<Text, Int>()
   while next_record<Listing>(edit reader) is some(listing) {
     invariant every instrument in instruments { line_of.has(instrument.name) }
+    invariant every instrument in instruments { instrument.days.size == dates.size }
     invariant next_record.calls.size == instruments.size
     invariant instruments.all_distinct(instrument => instrument.name)
     invariant if trading_days is some(days) {
@@ -161,7 +172,7 @@ pub fn read_instruments(text: Str, trading_days: Calendar? = none) -> List<Instr
     })
   }
 
-  instruments
+  Period { dates, instruments }
 }
 
 fn read_name(cell: Str, line: Int) -> Str {
@@ -207,11 +218,11 @@ fn read_instrument(
   name: Str,
   listing: Listing,
   reader: csv.Reader,
-  day_columns: [Int],
+  day_columns: [DayColumn],
 ) -> Instrument {
-  claim if every at in day_columns { 0 <= at < reader.row.size } {
-    succeeds == every at in day_columns {
-      read_day(reader.row[at].trim()) is some(day)
+  claim if every column in day_columns { 0 <= column.at < reader.row.size } {
+    succeeds == every column in day_columns {
+      read_day(reader.row[column.at].trim()) is some(day)
         and (day is :not_listed or listing.price is not none)
     }
   }
@@ -224,13 +235,15 @@ fn read_instrument(
   }
 
   claim if succeeds {
-    result.days.size == day_columns.size
-      and every i, at in day_columns { read_day(reader.row[at].trim()) == result.days[i] }
+    result.days.size == day_columns.size and every i, column in day_columns {
+      read_day(reader.row[column.at].trim()) == result.days[i]
+    }
   }
 
   line = reader.line
-  days = day_columns.map(at => {
-    read_day(reader.row[at].trim()) else fail Mistake.in_cell(line, reader.names[at], day_rule)
+  days = day_columns.map(column => {
+    read_day(reader.row[column.at].trim())
+      else fail Mistake.in_cell(line, reader.names[column.at], day_rule)
   })
 
   listing.with_days(name, none, days, line)
@@ -306,23 +319,28 @@ spec fn is_day_heading(heading: Str) -> Bool {
   heading != "instrument" and heading != "price" and heading != "old_band" and heading != "old_tick"
 }
 
-fn find_day_columns(headings: [Text]) -> List<Int> {
+data DayColumn { at: Int, date: Date }
+
+fn find_day_columns(headings: [Text]) -> List<DayColumn> {
   claim if succeeds {
-    result == range_list(0, headings.size).filter(at => is_day_heading(headings[at]))
+    result.map(column => column.at)
+      == range_list(0, headings.size).filter(at => is_day_heading(headings[at]))
+  }
+
+  claim if succeeds {
+    every column in result { Date.read(headings[column.at]) == column.date }
   }
 
   named = csv.column_names<Listing>()
-  var day_columns = List<Int>()
+  var day_columns = List<DayColumn>()
   for at, heading in headings {
     if named.has(heading) { continue }
-    if Date.read(heading) is none {
-      fail Mistake {
-        message: "the heading \"{heading}\" isn't a date such as 2026-10-01, or one of "
-          + named.join(", "),
-      }
+    date = Date.read(heading) else fail Mistake {
+      message: "the heading \"{heading}\" isn't a date such as 2026-10-01, or one of "
+        + named.join(", "),
     }
 
-    day_columns.push(at)
+    day_columns.push(DayColumn { at, date })
   }
 
   day_columns

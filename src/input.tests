@@ -54,7 +54,8 @@ fn instruments_mistake(text: Str) -> Text {
 }
 
 test "an empty cell is a day without trading, and n/a is no day" {
-  instruments = read_instruments(instrument_headings + " A ,1.5,2,0.01, 7 ,\nB,,,,n/a,N/A\n")
+  instruments =
+    read_instruments(instrument_headings + " A ,1.5,2,0.01, 7 ,\nB,,,,n/a,N/A\n").instruments
   expect instruments == [
     Instrument {
       name: "A",
@@ -74,9 +75,16 @@ test "an empty cell is a day without trading, and n/a is no day" {
 }
 
 test "days may be among the other columns, or absent" {
-  expect read_instruments("2026-10-01,price,old_tick,old_band,instrument\n3,1,,,A")[0].days
-    == [:traded(3)]
-  expect read_instruments("instrument,price,old_band,old_tick\nA,1,,")[0].days.is_empty()
+  period = read_instruments("2026-10-01,price,old_tick,old_band,instrument\n3,1,,,A")
+  expect period.instruments[0].days == [:traded(3)]
+  expect read_instruments("instrument,price,old_band,old_tick\nA,1,,").instruments[0].days
+    .is_empty()
+}
+
+test "the dates are in the order of their columns, like each instrument's days" {
+  period = read_instruments("2026-10-05,instrument,price,old_band,old_tick,2026-10-01\n5,A,1,,,1")
+  expect period.dates.map(date => "{date}") == ["2026-10-05", "2026-10-01"]
+  expect period.instruments[0].days == [Day.traded(5), :traded(1)]
 }
 
 test "a heading that's not a date is refused, so that no day is lost or counted twice" {
@@ -111,7 +119,8 @@ test "a bad instrument is named by its line" {
 }
 
 test "a quoted name may have commas and quotes, but no line break" {
-  expect read_instruments(instrument_headings + `"PIPE, 5""",1,,,1,1`)[0].name == `PIPE, 5"`
+  expect read_instruments(instrument_headings + `"PIPE, 5""",1,,,1,1`).instruments[0].name
+    == `PIPE, 5"`
 
   name = each("A\nB", "A\r\nB", "A\rB", "A\n", "\nA")
   expect instruments_mistake(instrument_headings + "\"{name}\",1,,,1,1")
@@ -140,8 +149,8 @@ test "wherever two quotes fall, each line is an instrument or the file is refuse
     ("price,old_band,old_tick,instrument\n", "1,,,A\n2,,,B\n3,,,C\n"),
   )
   for quoted in with_two_quotes(rows) {
-    instruments = read_instruments(headings + quoted) catch _ { continue }
-    expect instruments.size == quoted.lines().size
+    period = read_instruments(headings + quoted) catch _ { continue }
+    expect period.instruments.size == quoted.lines().size
   }
 }
 
@@ -170,7 +179,7 @@ fn unseen_chars() -> List<Char> {
 test "what can't be seen around a name doesn't make it another name, or a name at all" {
   for pad in unseen_chars() {
     padded = instrument_headings + "{pad} {pad}É b{pad} {pad},1,,,1,1\n"
-    expect read_instruments(padded)[0].name == "É b"
+    expect read_instruments(padded).instruments[0].name == "É b"
     expect instruments_mistake(padded + "É b,1,,,1,1")
       == "line 3, column instrument: É b is already on line 2"
     expect instruments_mistake(instrument_headings + "{pad},1,,,1,1")
@@ -185,8 +194,8 @@ test "what can't be seen around any cell is ignored or refused, and never change
     for at, cell in cells {
       var padded = copy cells
       padded[at] = "{pad}{cell}{pad}"
-      instruments = read_instruments(instrument_headings + padded.join(",")) catch _ { continue }
-      expect instruments == plain
+      period = read_instruments(instrument_headings + padded.join(",")) catch _ { continue }
+      expect period == plain
     }
   }
 }
@@ -233,8 +242,8 @@ const listed_headings = "instrument,price,old_band,old_tick,first_day,last_day\n
 // Returns an x for each of the four days on which a file's first instrument was listed, and a dash
 // for each other day. If the file is refused, it returns what's wrong.
 fn listed_days(text: Str) -> Text {
-  instruments = read_instruments(text, four_days()) catch e { return e.message }
-  instruments[0].days.map(day => if day is :no_trading { "x" } else { "-" }).join("")
+  period = read_instruments(text, four_days()) catch e { return e.message }
+  period.instruments[0].days.map(day => if day is :no_trading { "x" } else { "-" }).join("")
 }
 
 test "an instrument is listed from its first day to its last, which needn't be trading days" {
@@ -285,8 +294,8 @@ const renamed_headings = "instrument,price,old_band,old_tick,former_name,renamed
 
 // Returns the renaming of a file's first instrument, or what's wrong with the file.
 fn renaming_in(text: Str) -> Text {
-  instruments = read_instruments(text, four_days()) catch e { return e.message }
-  renaming = instruments[0].renaming else return "not renamed"
+  period = read_instruments(text, four_days()) catch e { return e.message }
+  renaming = period.instruments[0].renaming else return "not renamed"
   "{renaming.former_name} until {renaming.renamed_on}"
 }
 
@@ -337,7 +346,7 @@ const export_headings = "date,instrument,trades\n"
 // Reads the exports as a.csv and b.csv, for A, and for B, which is listed from the third day.
 fn read_exports(texts: [Text]) -> List<Instrument> {
   listings = listed_headings + "A,1,,,,\nB,1,,,2026-10-05,"
-  var entries = Ledger(four_days(), read_instruments(listings, four_days()))
+  var entries = Ledger(four_days(), read_instruments(listings, four_days()).instruments)
   for at, text in texts { read_export(text, ["a.csv", "b.csv"], at, edit entries) }
   entries.instruments
 }

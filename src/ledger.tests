@@ -11,7 +11,7 @@ fn new_ledger() -> Ledger {
     OLD,1,,,,2026-10-06
     NEW,1,,,2026-10-05,2026-10-06
     """
-  Ledger(days, input.read_instruments(listings, days))
+  Ledger(days, input.read_instruments(listings, days).instruments)
 }
 
 const here = Place { export: 0, line: 2 }
@@ -81,7 +81,8 @@ test "a day is missing until a row remains for it, unless nothing was listed" {
 fn ledger_of(rows: [Str]) -> Ledger {
   days = new_ledger().trading_days
   headings = "instrument,first_day,last_day,former_name,renamed_on,price,old_band,old_tick\n"
-  Ledger(days, input.read_instruments(headings + rows.map(row => "{row},1,,").join("\n"), days))
+  listings = headings + rows.map(row => "{row},1,,").join("\n")
+  Ledger(days, input.read_instruments(listings, days).instruments)
 }
 
 test "rows count under the former name before the renaming, and under the present one from it" {

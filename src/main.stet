@@ -64,13 +64,13 @@ fn read_with_exports(listings: cli.File, calendar: cli.File, exports: [cli.File]
   claim if succeeds {
     (any input.read_calendar returned given { given.dates == result.trading_days.dates })
       and any input.read_instruments returned listed {
-        ledger.same_listings(listed, result.instruments)
+        ledger.same_listings(listed.instruments, result.instruments)
       }
   }
 
   trading_days = read_file(calendar, input.read_calendar)
-  instruments = read_file(listings, text => input.read_instruments(text, trading_days))
-  var entries = Ledger(trading_days, instruments)
+  period = read_file(listings, text => input.read_instruments(text, trading_days))
+  var entries = Ledger(trading_days, period.instruments)
   spec blank = entries
   file_names = exports.map(file => file.text())
   for at, file in exports {
@@ -124,7 +124,7 @@ fn run(options: Options) {
 
   claim before report_rows(reviewed, _, _, _) {
     if options.calendar is none {
-      any input.read_instruments returned listed { listed == reviewed }
+      any input.read_instruments returned listed { listed.instruments == reviewed }
     } else {
       any read_with_exports returned entries { entries.instruments == reviewed }
     }
@@ -146,7 +146,7 @@ fn run(options: Options) {
 
   ticks = read_file(options.ticks, input.read_table)
   instruments = match options.calendar {
-    none => read_file(options.instruments, text => input.read_instruments(text))
+    none => read_file(options.instruments, text => input.read_instruments(text)).instruments
     some(calendar) => read_with_exports(options.instruments, calendar, options.exports).instruments
   }
 
