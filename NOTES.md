@@ -5,6 +5,9 @@
   names? The ticket on renaming doesn't say. For now they may, and a row counts for the one that was
   listed under its name on its date. If two were, the row can't count for both (rule 9), so it's
   treated as stray: it's passed over with 0 trades, and otherwise stops the review.
+- Should the warnings be printed when a pipe's reader stops early, as `head` does on a long report?
+  They're to come only when a report is printed, and such a run is to end quietly, so for now they
+  aren't.
 
 ## Rules that must always hold
 1. An instrument with more average daily trades never gets a lower band than one with fewer.
@@ -25,6 +28,7 @@
 10. With a calendar, an instrument's average is over exactly the calendar's days on which it was
     listed, with or without rows.
 11. A renamed instrument gets the same row as if it had always had its present name.
+12. A warning never changes the report or the exit code.
 
 ## Other rules
 - An unrated instrument gets no new tick. Its old band and tick are still printed.

@@ -97,6 +97,15 @@ a renaming of its own, so that the two don't have the name on the same day.
 **An export that lacks only some of a day's rows can't be detected.** Those instruments count as
 having no trades that day, and may get too low a band without warning.
 
+## Warnings
+A warning is one line on standard error, after the report. It's about all the instruments, whatever
+the conditions pick, and never changes the report or the exit code. There's none unless the whole
+report was written, so piping a long one into `head` loses them.
+
+1. **Days without any trades.** In either form of input, it names each day on which some instrument
+   was listed and none had a trade, in date order. Such a day still counts as zero, so check that it
+   wasn't a holiday, and that its export wasn't taken too early.
+
 ## Picking and sorting rows
 The fields are the report's columns, and also `band_changed`, `tick_changed` and `unrated`, which are
 true or false. `average` is rounded down to 2 places, and conditions see it as it's printed.

@@ -114,15 +114,12 @@ RenamingCells is csv.Csv
 
 // Each instrument has a day for each of `dates`, in the same order, which needn't be date order.
 pub data Period { dates: List<Date>, instruments: List<Instrument> }
+  where instruments.all(instrument => instrument.days.size == dates.size)
 
 // With a calendar, each instrument gets the calendar's days, and no trades yet.
 pub fn read_instruments(text: Str, trading_days: Calendar? = none) -> Period {
   claim if succeeds {
     result.instruments.all_distinct(instrument => instrument.name)
-  }
-
-  claim if succeeds {
-    every instrument in result.instruments { instrument.days.size == result.dates.size }
   }
 
   // No row is passed over. The extra call is the one that finds the end of the file.

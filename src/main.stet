@@ -3,12 +3,13 @@ import cli
 import io
 import system
 import ./conditions { Condition }
-import ./input
+import ./input { Period }
 import ./ledger { Ledger }
 import ./ordering { SortKey }
 import ./report
 import ./review { Instrument, Row }
 import ./tick_table { TickTable }
+import ./warnings
 
 // Gives each instrument a liquidity band and a tick size, and prints them beside the old ones.
 //
@@ -106,6 +107,10 @@ fn report_rows(
   rows
 }
 
+// A log line would cut a long list of dates short. If a warning can't be written, the exit code
+// stays as it is.
+fn warn(message: Str) { io.print_error("tick-review: warning: {message}") }
+
 fn run(options: Options) {
   // Nothing is printed unless every condition, the sort order and every file have been accepted.
   claim never uses Stdout except [io.with_stdout]
@@ -136,6 +141,17 @@ fn run(options: Options) {
     }
   }
 
+  // A warning only ever follows a whole report, and is about all of the instruments.
+  claim never uses Stderr except [warn]
+  claim before warn(_) { io.with_stdout returned _ }
+  claim before warnings.of_quiet_days(checked) {
+    any report_rows(reviewed, _, _, _) returned _ { reviewed == checked.instruments }
+  }
+
+  claim if succeeds {
+    any warnings.of_quiet_days returned found { found is none or warn(found else "") called }
+  }
+
   wanted = options.conditions.map(text => Condition.parse(text)) catch e {
     fail Failure { exit_code: 2, message: "--where: {e.message}" }
   }
@@ -145,15 +161,20 @@ fn run(options: Options) {
   }
 
   ticks = read_file(options.ticks, input.read_table)
-  instruments = match options.calendar {
-    none => read_file(options.instruments, text => input.read_instruments(text)).instruments
-    some(calendar) => read_with_exports(options.instruments, calendar, options.exports).instruments
+  period = match options.calendar {
+    none => read_file(options.instruments, text => input.read_instruments(text))
+    some(calendar) => {
+      entries = read_with_exports(options.instruments, calendar, options.exports)
+      Period { dates: entries.trading_days.dates, instruments: entries.instruments }
+    }
   }
 
-  rows = report_rows(instruments, ticks, wanted, sort_keys)
+  rows = report_rows(period.instruments, ticks, wanted, sort_keys)
   io.with_stdout(print => print(report.render(rows))) catch e {
     fail Failure { exit_code: 3, message: "the report is incomplete: {e.text()}" }
   }
+
+  if warnings.of_quiet_days(period) is some(message) { warn(message) }
 }
 
 fn main() -> u8 {

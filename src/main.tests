@@ -1,4 +1,5 @@
 // These tests run the real main on a simulated machine.
+import time { Date }
 import server/scenarios { CommandResult, run_command, start_command, write_file }
 
 const example_instruments: [u8] = embed "../examples/instruments.csv"
@@ -356,7 +357,7 @@ test "exports are read as one, without the rows outside the period" with scenari
         """,
     )
     expect run_exports("--trades late.csv --trades early.csv {options}")
-      == CommandResult { stdout: expected }
+      == CommandResult { stdout: expected, stderr: quiet_warning("2026-10-02") }
   })
 }
 
@@ -400,7 +401,8 @@ test "averages are over the listed days, and padding is passed over" with scenar
 
         """,
     )
-    expect run_exports("--trades october.csv") == CommandResult { stdout: expected }
+    expect run_exports("--trades october.csv")
+      == CommandResult { stdout: expected, stderr: quiet_warning("2026-10-06") }
   })
 }
 
@@ -799,5 +801,28 @@ test "a date column with no trades counts as zero, with a warning" with scenario
     )
     expect run_review("-w 'new_band < old_band'")
       == CommandResult { stdout: expected, stderr: quiet_warning("2026-10-03") }
+  })
+}
+
+test "every quiet day is named on one line, in date order, however many there are" with scenarios {
+  first = Date.of(2026, 1, 1) else panic("it's a date")
+  dates = first.through(first.plus_days(999) else panic("it's a date")).map(date => "{date}")
+  headings = "instrument,price,old_band,old_tick,{dates.reversed().join(",")}\n"
+  with_tool(() => {
+    write_file("instruments.csv", headings + "A,1,," + ",0".repeat(dates.size))
+    expect run_review("-w false").stderr == quiet_warning(dates.join(", "))
+  })
+}
+
+test "a day isn't quiet if nothing was listed, or if any instrument traded" with scenarios {
+  instruments = """
+    instrument,price,old_band,old_tick,2026-10-01,2026-10-02
+    A,1,,,n/a,0
+    B,1,,,n/a,1
+
+    """
+  with_tool(() => {
+    write_file("instruments.csv", instruments)
+    expect printed_names(`-w 'instrument = "A"'`) == "A"
   })
 }
