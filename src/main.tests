@@ -826,3 +826,34 @@ test "a day isn't quiet if nothing was listed, or if any instrument traded" with
     expect printed_names(`-w 'instrument = "A"'`) == "A"
   })
 }
+
+fn outside_warning(rows: Str, dates: Str, period: Str = "2026-10-01 to 2026-10-06") -> Text {
+  warning("passed over {rows} with trades, dated {dates}, outside the period of {period}")
+}
+
+test "trades outside the period are passed over, with a warning" with scenarios {
+  expected = """
+    instrument   price  days  average  old_band  new_band  old_tick  new_tick
+    ALDER       142.60     3   651.66         3         4     0.200     0.100
+    BIRCH       100.00     3    11.66         2         2     0.050     0.500
+    CEDAR       250.50     3     8.00         2         1     0.500     1.000
+    HAZEL         8.35     3   101.00         3         3     0.002     0.002
+    LARCH        36.20     1    90.00         -         3         -     0.020
+    MAPLE         0.84     3     0.00         1         1     0.010     0.010
+    ROWAN            -     0        -         2   unrated     0.050         -
+
+    """
+  stderr = outside_warning("5 rows", "2026-10-06 to 2026-10-06", "2026-10-01 to 2026-10-05")
+  with_tool(() => {
+    write_file("days.csv", "date\n2026-10-01\n2026-10-02\n2026-10-05\n")
+    write_file("october.csv", concat([example_export, "2026-10-06,MAPLE,0\n2026-09-30,ROWAN,0\n"]))
+    expect run_exports() == CommandResult { stdout: expected, stderr }
+  })
+}
+
+test "a row with a mistyped year is warned of" with scenarios {
+  with_tool(() => {
+    write_file("october.csv", example_export_without("2026-10-06,ALDER") + "2025-10-06,ALDER,820\n")
+    expect run_exports().stderr == outside_warning("1 row", "2025-10-06 to 2025-10-06")
+  })
+}
