@@ -286,6 +286,18 @@ def pivot(calendar, listings, exports):
     ]
 
 
+def lost_trade_warnings(calendar, rows, instruments):
+    """Every trade has to be in the instruments' cells, or in a row that the warning covers."""
+    period = [min(calendar), max(calendar)]
+    lost = [row for row in rows if not period[0] <= row[0] <= period[1] and int(row[2]) > 0]
+    counted = sum(int(cell) for each in instruments for cell in each[4:] if cell.isdigit())
+    assert counted + sum(int(row[2]) for row in lost) == sum(int(row[2]) for row in rows)
+    if not lost:
+        return []
+    dates = [date for date, _, _ in lost]
+    return [["1 row" if len(lost) == 1 else f"{len(lost)} rows", min(dates), max(dates), *period]]
+
+
 def check_exports(calendar, listings, rows, export_count):
     """Shuffles the rows and splits them among exports. Returns whether they gave a report."""
     table = random_table()
@@ -315,7 +327,7 @@ def check_exports(calendar, listings, rows, export_count):
         return False
 
     quiet = quiet_day_warnings(calendar, instruments)
-    check_warnings(outcome, quiet)
+    check_warnings(outcome, quiet + lost_trade_warnings(calendar, rows, instruments))
     exact_table = [[Fraction(cell) for cell in row] for row in table]
     check_report(outcome.stdout, [review(each, exact_table) for each in instruments], command)
     write_csv("in.csv", [headings + calendar] + instruments)
