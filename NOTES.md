@@ -29,6 +29,7 @@
     listed, with or without rows.
 11. A renamed instrument gets the same row as if it had always had its present name.
 12. A warning never changes the report or the exit code.
+13. When a report is printed, every trade in the exports is either counted or covered by a warning.
 
 ## Other rules
 - An unrated instrument gets no new tick. Its old band and tick are still printed.
@@ -47,6 +48,8 @@
 - A `former_name` with only spaces and invisible characters is empty. One that's the same as the
   present name is accepted, and changes nothing.
 - An export's row has to be well formed even if it's then passed over. An export may have no rows.
+- Each row with trades outside the period counts in the warning, even if it's repeated or its
+  instrument is unknown.
 - A stray row's message gives the first of these that's wrong: its instrument, which of its two
   names it has, its date, and whether the instrument was listed that day. If several instruments
   have used the name, it's about one that was listed that day, or else one that had the name then.

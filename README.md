@@ -61,7 +61,7 @@ Prices and ticks may have 8 decimal places, and be up to 92 billion. `min_trades
 in any order.
 
 **The calendar** has one column, `date`, with each of the venue's trading days once. The period runs
-from its earliest date to its latest, so check those two: trades outside them are passed over.
+from its earliest date to its latest. Trades outside it are passed over, with a warning.
 
 **The instruments** then have no date columns. They may have `first_day`, `last_day` or both, which
 are the first and last dates on which the instrument was listed. These needn't be trading days or in
@@ -84,7 +84,7 @@ a renaming of its own, so that the two don't have the name on the same day.
 **Each export** has `date`, `instrument` and `trades`, which is a whole number, and never empty or
 `n/a`. Several exports are read as one. An instrument's day with no row counts as zero.
 
-1. A row dated before or after the period is passed over.
+1. A row dated before or after the period is passed over, with a warning if it has trades.
 2. A row in the period is stray if its instrument isn't among the instruments, it has the wrong one
    of the instrument's two names for its date, its date isn't in the calendar, or the instrument
    wasn't listed that day. So is a row whose name two listed instruments had that day. It's passed
@@ -105,6 +105,17 @@ report was written, so piping a long one into `head` loses them.
 1. **Days without any trades.** In either form of input, it names each day on which some instrument
    was listed and none had a trade, in date order. Such a day still counts as zero, so check that it
    wasn't a holiday, and that its export wasn't taken too early.
+2. **Trades outside the period.** It gives how many rows with trades were passed over, in all the
+   exports, then their earliest and latest dates, and the period's first and last. Check the
+   calendar's ends, and the rows' dates.
+
+They come in that order, and with nothing to warn of, standard error stays empty. **That doesn't mean
+that the files are complete.** The warnings can't catch:
+- a day that lacks only some of its trades, even if just one trade is left
+- a missing date column, or a day that's missing from both the calendar and the exports
+- a date that's mistyped as another trading day in the period, unless the instrument already has a
+  row for that day or wasn't listed on it, which stops the review
+- a wrong count, price or listing date, or a row that's missing from the table
 
 ## Picking and sorting rows
 The fields are the report's columns, and also `band_changed`, `tick_changed` and `unrated`, which are

@@ -17,12 +17,24 @@ pub fn Calendar.of(take line_of: Map<Date, Int>) -> Calendar? {
   Calendar { dates: line_of.keys().sorted(), line_of }
 }
 
+pub fn Calendar.first(self) -> Date {
+  claim @dates.has(result) and every day in @dates { result <= day }
+
+  @dates[0]
+}
+
+pub fn Calendar.last(self) -> Date {
+  claim @dates.has(result) and every day in @dates { day <= result }
+
+  @dates[@dates.size - 1]
+}
+
 // Whether the date is in the period, even if it isn't a trading day.
 pub fn Calendar.spans(self, date: Date) -> Bool {
   claim never panics
   claim result == ((any day in @dates { day <= date }) and any day in @dates { date <= day })
 
-  @dates[0] <= date <= @dates[@dates.size - 1]
+  @first() <= date <= @last()
 }
 
 // Returns the date's position in `dates`, or none if it isn't a trading day.

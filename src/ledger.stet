@@ -19,6 +19,9 @@ pub type Stray =
 
 pub data Repeat { earlier: Place }
 
+// The rows that have trades, but were passed over for being dated outside the period.
+pub data Outside { row_count: Int, earliest: Date, latest: Date }
+
 // Positions in the instruments, and in the calendar.
 data Slot { instrument: Size, day: Size }
 
@@ -33,6 +36,7 @@ pub type Ledger {
   // Other names are left out, since `position_of` finds their one instrument more quickly.
   users_of: Map<Text, List<Size>>,
   place_of: Map<Slot, Place>,
+  pub readonly outside: Outside? = none,
 
   // Every row that wasn't refused, including those that were passed over.
   pub readonly rows: ProofOnly<List<ExportRow>>,
@@ -61,6 +65,24 @@ pub type Ledger {
       has_one_owner(row, @instruments, @trading_days)
     }
   }
+
+  // Every other trade is in a row that `outside` covers.
+  claim covers(@outside, @rows, @trading_days)
+
+pub spec fn has_trades_outside(row: ExportRow, trading_days: Calendar) -> Bool {
+  row.trades > 0 and not trading_days.spans(row.date)
+}
+
+spec fn covers(outside: Outside?, rows: [ExportRow], trading_days: Calendar) -> Bool {
+  dates = rows.filter(row => has_trades_outside(row, trading_days)).map(row => row.date)
+  match outside {
+    none => dates.size == 0
+    some(Outside { row_count, earliest, latest }) => row_count == dates.size
+      and dates.has(earliest)
+      and dates.has(latest)
+      and every date in dates { earliest <= date <= latest }
+  }
+}
 
 spec fn has_its_keys(instrument: Instrument, users_of: Map<Text, List<Size>>) -> Bool {
   if instrument.renaming is some(renaming) {
@@ -260,9 +282,21 @@ pub fn Ledger.enter(edit self, row: ExportRow, place: Place) {
   if @slot_to_fill(row) is some(slot) {
     @place_of[slot] = place
     @instruments[slot.instrument].days[slot.day] = :traded(row.trades)
+  } else if row.trades > 0 {
+    // In the period, a row with trades is either entered or refused.
+    @outside = with_one_more(@outside, row.date)
   }
 
   @rows = proof_only(@rows + [row])
+}
+
+fn with_one_more(outside: Outside?, date: Date) -> Outside {
+  before = outside else return Outside { row_count: 1, earliest: date, latest: date }
+  Outside {
+    row_count: before.row_count + 1,
+    earliest: min(before.earliest, date),
+    latest: max(before.latest, date),
+  }
 }
 
 // Returns none for a row that's passed over.

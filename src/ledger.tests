@@ -37,6 +37,16 @@ test "a row outside the period is passed over, whatever it names and however oft
   expect ledger.instruments == new_ledger().instruments
 }
 
+test "the rows with trades outside the period are counted, with their first and last dates" {
+  var ledger = new_ledger()
+  ledger.put(2, "OLD", 5)
+  ledger.put(31, "OLD", 0)
+  expect ledger.outside is none
+
+  for day in [9, 1, 20, 9] { ledger.put(day, "GONE", 5) }
+  expect ledger.outside == Outside { row_count: 4, earliest: october(1), latest: october(20) }
+}
+
 test "a stray row with no trades is passed over, however often" {
   var ledger = new_ledger()
   (day, name) = each((2, "GONE"), (3, "OLD"), (2, "NEW"), (7, "NEW"))

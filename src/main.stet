@@ -152,6 +152,17 @@ fn run(options: Options) {
     any warnings.of_quiet_days returned found { found is none or warn(found else "") called }
   }
 
+  // No report leaves out an exported trade without a warning.
+  claim if succeeds and options.calendar is not none {
+    any read_with_exports returned entries {
+      any warnings.of_trades_outside(checked) returned found {
+        checked.rows == entries.rows
+          and checked.trading_days.dates == entries.trading_days.dates
+          and (found is none or warn(found else "") called)
+      }
+    }
+  }
+
   wanted = options.conditions.map(text => Condition.parse(text)) catch e {
     fail Failure { exit_code: 2, message: "--where: {e.message}" }
   }
@@ -161,10 +172,12 @@ fn run(options: Options) {
   }
 
   ticks = read_file(options.ticks, input.read_table)
+  var trades_outside: Text? = none
   period = match options.calendar {
     none => read_file(options.instruments, text => input.read_instruments(text))
     some(calendar) => {
       entries = read_with_exports(options.instruments, calendar, options.exports)
+      trades_outside = warnings.of_trades_outside(entries)
       Period { dates: entries.trading_days.dates, instruments: entries.instruments }
     }
   }
@@ -175,6 +188,7 @@ fn run(options: Options) {
   }
 
   if warnings.of_quiet_days(period) is some(message) { warn(message) }
+  if trades_outside is some(message) { warn(message) }
 }
 
 fn main() -> u8 {

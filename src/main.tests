@@ -356,8 +356,10 @@ test "exports are read as one, without the rows outside the period" with scenari
 
         """,
     )
-    expect run_exports("--trades late.csv --trades early.csv {options}")
-      == CommandResult { stdout: expected, stderr: quiet_warning("2026-10-02") }
+    expect run_exports("--trades late.csv --trades early.csv {options}") == CommandResult {
+      stdout: expected,
+      stderr: quiet_warning("2026-10-02") + outside_warning("4 rows", "2026-09-30 to 2026-10-07"),
+    }
   })
 }
 
@@ -649,7 +651,10 @@ test "a renaming may be outside the period, and doesn't set the days" with scena
 
         """,
     )
-    expect run_exports() == CommandResult { stdout: expected }
+    expect run_exports() == CommandResult {
+      stdout: expected,
+      stderr: outside_warning("2 rows", "2026-09-14 to 2026-09-30"),
+    }
   })
 }
 

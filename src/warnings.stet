@@ -1,6 +1,7 @@
 // What may be a slip in the files, but may also be right, and so doesn't stop the review.
 import time { Date }
 import ./input { Period }
+import ./ledger { Ledger }
 
 // Whether some instrument was listed on the day at this position, and none had a trade.
 spec fn was_quiet(period: Period, at: Int) -> Bool {
@@ -40,4 +41,16 @@ pub fn of_quiet_days(period: Period) -> Text? {
   dates = quiet_days(period).map(date => "{date}")
   if dates.is_empty() { return none }
   "no instrument had a trade on {dates.join(", ")}. Each such day counts as zero in the averages"
+}
+
+// Returns none if there's nothing to warn of.
+pub fn of_trades_outside(entries: Ledger) -> Text? {
+  claim (result is not none)
+    == any row in entries.rows { ledger.has_trades_outside(row, entries.trading_days) }
+
+  outside = try entries.outside
+  noun = if outside.row_count == 1 { "row" } else { "rows" }
+  "passed over {outside.row_count} {noun} with trades, "
+    + "dated {outside.earliest} to {outside.latest}, "
+    + "outside the period of {entries.trading_days.first()} to {entries.trading_days.last()}"
 }

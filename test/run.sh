@@ -43,6 +43,25 @@ if [ -c /dev/full ]; then
   expect_text err 'the disk is full'
 fi
 
+# This review gets both warnings. They come only with a whole report, and can't change it.
+printf '%s\n' instrument,price,old_band,old_tick A,100,1,0.1 > listings.csv
+printf '%s\n' date 2026-10-01 > days.csv
+printf '%s\n' date,instrument,trades 2026-10-01,A,0 2026-10-02,A,5 > export.csv
+warned='"$PROGRAM" listings.csv table.csv --calendar days.csv --trades export.csv'
+expect_exit 0 sh -c "$warned"
+expect_text err 'no instrument had a trade on 2026-10-01'
+expect_text err '1 row with trades'
+mv out expected
+expect_exit 0 sh -c "$warned 2>&-"
+diff expected out
+if [ -c /dev/full ]; then
+  expect_exit 0 sh -c "$warned 2> /dev/full"
+  diff expected out
+fi
+
+expect_exit 3 sh -c "$warned >&-"
+if grep warning err; then exit 1; fi
+
 expect_exit 0 "$PROGRAM" --help
 expect_text out usage
 expect_text out '--calendar DAYS --trades EXPORT [--trades EXPORT]...'
