@@ -862,3 +862,65 @@ test "a row with a mistyped year is warned of" with scenarios {
     expect run_exports().stderr == outside_warning("1 row", "2025-10-06 to 2025-10-06")
   })
 }
+
+const dated_headings =
+  "instrument,price,old_band,old_tick,first_day,last_day,former_name,renamed_on\n"
+
+test "an instrument that's also listed under its former name stops the review" with scenarios {
+  listings = """
+    SALLOW,50,2,0.05,,2026-10-02,,
+    WILLOW,50,2,0.05,2026-10-05,,SALLOW,2026-10-05
+
+    """
+  export = """
+    date,instrument,trades
+    2026-10-01,SALLOW,100
+    2026-10-02,SALLOW,100
+    2026-10-05,WILLOW,2
+    2026-10-06,WILLOW,2
+
+    """
+  with_tool(() => {
+    write_file("listings.csv", dated_headings + listings)
+    write_file("october.csv", export)
+    expect run_exports() == refusal(
+      1,
+      "listings.csv: line 3: WILLOW is listed only since it was renamed from SALLOW, and line 2 is "
+        + "listed as SALLOW before that. If they're one instrument, give it one row, with its "
+        + "original first_day",
+    )
+  })
+}
+
+test "otherwise two instruments may use one name" with scenarios {
+  listings = """
+    SALLOW,50,2,0.05,,2026-10-01,,
+    WILLOW,50,,,2026-10-02,,SALLOW,2026-10-05
+    BETULA,5,1,0.01,,,,
+    BIRCH,100,2,0.5,2021-06-01,,BETULA,2019-03-04
+
+    """
+  export = """
+    date,instrument,trades
+    2026-10-01,SALLOW,100
+    2026-10-02,SALLOW,26
+    2026-10-05,WILLOW,2
+    2026-10-06,WILLOW,2
+    2026-10-01,BETULA,8
+    2026-10-06,BIRCH,320
+
+    """
+  expected = """
+    instrument  price  days  average  old_band  new_band  old_tick  new_tick
+    SALLOW         50     1      100         2         3      0.05      0.02
+    WILLOW         50     3       10         -         2         -      0.05
+    BETULA          5     4        2         1         1      0.01      0.01
+    BIRCH         100     4       80         2         3      0.50      0.20
+
+    """
+  with_tool(() => {
+    write_file("listings.csv", dated_headings + listings)
+    write_file("october.csv", export)
+    expect run_exports() == CommandResult { stdout: expected }
+  })
+}
