@@ -249,8 +249,22 @@ def why_stray(name, date, users, is_trading_day):
     return "wasn't listed" if is_trading_day else "in the calendar"
 
 
+def refuse_one_listed_as_two(calendar, listings):
+    for line, listing in enumerate(listings, 2):
+        name, first_day = listing[0], listing[4]
+        former, renamed_on = listing[6:] or ("", "")
+        if former in ("", name) or first_day == "" or first_day < renamed_on:
+            continue
+        for other_line, other in enumerate(listings, 2):
+            days = [date for date in calendar if date < renamed_on and is_listed(other, date)]
+            if other is not listing and any(name_on(other, date) == former for date in days):
+                start = f"listings.csv: line {line}: {name} "
+                raise Mistake(start, f"line {other_line} is listed as {former} ")
+
+
 def pivot(calendar, listings, exports):
     """Returns the instruments with a cell for each date. `exports` maps file names to rows."""
+    refuse_one_listed_as_two(calendar, listings)
     by_name = {}
     for listing in listings:
         for name in {listing[0], *listing[6:7]}:
@@ -353,6 +367,8 @@ def check_small_exports(with_renamings):
             listing[1] = ""
         if with_renamings:  # The former name may be any instrument's name, even its own.
             listing += [rng.choice(NAMES), rng.choice(dates)] if rng.random() < 0.7 else ["", ""]
+            if listing[6] and listing[4] and rng.random() < 0.3:  # It starts as it's renamed.
+                listing[6:] = [rng.choice(listings + [listing])[0], listing[4]]
         listings.append(listing)
 
     listed = [(d, name_on(each, d)) for each in listings for d in calendar if is_listed(each, d)]
