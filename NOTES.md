@@ -1,10 +1,6 @@
 # Notes
 
 ## Open questions about the spec
-- May two instruments use one name, as when a former name is given to a new listing, or two swap
-  names? The ticket on renaming doesn't say. For now they may, and a row counts for the one that was
-  listed under its name on its date. If two were, the row can't count for both (rule 9), so it's
-  treated as stray: it's passed over with 0 trades, and otherwise stops the review.
 - Should the warnings be printed when a pipe's reader stops early, as `head` does on a long report?
   They're to come only when a report is printed, and such a run is to end quietly, so for now they
   aren't.
@@ -30,6 +26,11 @@
 11. A renamed instrument gets the same row as if it had always had its present name.
 12. A warning never changes the report or the exit code.
 13. When a report is printed, every trade in the exports is either counted or covered by a warning.
+14. One instrument doesn't get two bands by having a row for each of its names. The instruments are
+    refused if a row's `renamed_on` is on or before its `first_day`, and another instrument was
+    listed under that row's former name on a calendar day before that `renamed_on`.
+15. Otherwise two instruments may use one name, and a row counts for the one that was listed under
+    it on its date. If two were, the row is stray, since it can't count for both.
 
 ## Other rules
 - An unrated instrument gets no new tick. Its old band and tick are still printed.
@@ -47,6 +48,8 @@
 - `first_day`, `last_day`, `former_name` and `renamed_on` are refused without a calendar.
 - A `former_name` with only spaces and invisible characters is empty. One that's the same as the
   present name is accepted, and changes nothing.
+- An instrument that's listed as two (rule 14) is looked for once the instruments' rows are otherwise
+  sound. The message is about the first such row, and the first row that had its former name.
 - An export's row has to be well formed even if it's then passed over. An export may have no rows.
 - Each row with trades outside the period counts in the warning, even if it's repeated or its
   instrument is unknown.

@@ -81,6 +81,11 @@ that date. Its days are still set by `first_day` and `last_day` alone. The repor
 sorting see only the present name. If another instrument takes over a name, give it a `first_day` or
 a renaming of its own, so that the two don't have the name on the same day.
 
+**One instrument can't have a row for each of its names.** It's a mistake if a row's `renamed_on` is
+on or before its `first_day`, and another instrument was listed under that row's former name on a
+calendar day before that `renamed_on`. Delete the old row, and put back the original `first_day`.
+Two rows with no renaming filled in can't be told from two instruments.
+
 **Each export** has `date`, `instrument` and `trades`, which is a whole number, and never empty or
 `n/a`. Several exports are read as one. An instrument's day with no row counts as zero.
 

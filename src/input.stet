@@ -8,6 +8,7 @@ import unicode
 import ./calendar { Calendar }
 import ./ledger { ExportRow, Ledger, Place, Repeat, Stray }
 import ./review { Day, Instrument, Renaming }
+import ./splits
 import ./tick_table { Band, Flaw, Price, TableRow, Tick, TickTable }
 
 // A mistake in a file, in words for the person who has to mend it.
@@ -128,6 +129,13 @@ pub fn read_instruments(text: Str, trading_days: Calendar? = none) -> Period {
     every instrument in result.instruments { ledger.is_blank(instrument, days) }
   }
 
+  // No renamed instrument has a second row under its former name.
+  claim if succeeds and trading_days is some(days) {
+    every renamed in result.instruments {
+      every earlier in result.instruments { not splits.is_split(renamed, earlier, days) }
+    }
+  }
+
   columns = csv.column_names<Listing>()
   var reader = open(text, columns)
   if trading_days is not none {
@@ -169,7 +177,21 @@ pub fn read_instruments(text: Str, trading_days: Calendar? = none) -> Period {
     })
   }
 
+  if trading_days is some(days) { refuse_split(instruments, days, line_of) }
   Period { dates, instruments }
+}
+
+fn refuse_split(instruments: [Instrument], trading_days: Calendar, line_of: Map<Text, Int>) {
+  claim fails == (splits.find(instruments, trading_days) is not none)
+
+  split = splits.find(instruments, trading_days) else return
+  name = instruments[split.renamed].name
+  fail Mistake {
+    message: "line {line_of[name]}: {name} is listed only since it was renamed from "
+      + "{split.former_name}, and line {line_of[instruments[split.earlier].name]} is listed as "
+      + "{split.former_name} before that. If they're one instrument, give it one row, with its "
+      + "original first_day",
+  }
 }
 
 fn read_name(cell: Str, line: Int) -> Str {
@@ -243,7 +265,7 @@ fn read_instrument(
       else fail Mistake.in_cell(line, reader.names[column.at], day_rule)
   })
 
-  listing.with_days(name, none, days, line)
+  listing.with_days(name, days, line)
 }
 
 spec fn was_listed(listed: ListedDates, date: Date) -> Bool {
@@ -267,6 +289,7 @@ fn listed_instrument(
   claim if succeeds {
     result.name == name
       and result.renaming == renaming
+      and result.first_day == listed.first_day
       and result.price == listing.price
       and result.old_band == listing.old_band
       and result.old_tick == listing.old_tick
@@ -290,25 +313,19 @@ fn listed_instrument(
   days =
     trading_days.dates.map(date => if listed.includes(date) { Day.no_trading } else { :not_listed })
 
-  listing.with_days(name, renaming, days, line)
+  Instrument { ..listing.with_days(name, days, line), renaming, first_day: listed.first_day }
 }
 
 fn ListedDates.includes(self, date: Date) -> Bool {
   (@first_day else date) <= date <= (@last_day else date)
 }
 
-fn Listing.with_days(
-  self,
-  name: Str,
-  renaming: Renaming?,
-  take days: List<Day>,
-  line: Int,
-) -> Instrument {
+fn Listing.with_days(self, name: Str, take days: List<Day>, line: Int) -> Instrument {
   if @price is none and not days.all(day => day is :not_listed) {
     fail Mistake.in_cell(line, "price", "is empty, but the instrument has days in the period")
   }
 
-  Instrument { name, price: @price, old_band: @old_band, old_tick: @old_tick, days, renaming }
+  Instrument { name, price: @price, old_band: @old_band, old_tick: @old_tick, days }
 }
 
 // Every column but the four named ones is a day.

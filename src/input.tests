@@ -341,6 +341,40 @@ test "a renaming's columns are refused without a calendar" {
       + "instrument, price, old_band, old_tick"
 }
 
+// Each of `rows` has an instrument, first_day, last_day, former_name and renamed_on. Returns the
+// lines that the mistake names, or "" if they're accepted.
+fn lines_at_fault(rows: [Str]) -> Text {
+  headings = "instrument,first_day,last_day,former_name,renamed_on,price,old_band,old_tick\n"
+  _ = read_instruments(headings + rows.map(row => "{row},1,,").join("\n"), four_days()) catch e {
+    return e.message.split_text("line ").list()[1..].map(rest => rest[..1]).join(" ")
+  }
+
+  ""
+}
+
+test "a row that starts at its renaming is refused if another had its former name before that" {
+  renamed = "NOW,{each("2026-10-02", "2026-10-05", "9999-12-31")},,WAS,2026-10-02"
+  earlier = each("WAS,,2026-10-01,,", "WAS,,,,", "B,,,WAS,2026-10-02", "WAS,,,B,2026-10-01")
+  expect lines_at_fault([earlier, renamed]) == "3 2"
+  expect lines_at_fault([renamed, earlier]) == "2 3"
+}
+
+test "a row that starts before its renaming, or keeps its name, may share its former name" {
+  expect lines_at_fault(["WAS,,,,", "NOW,{each("", "2026-10-04")},,WAS,2026-10-05"]) == ""
+  expect lines_at_fault(["B,,,A,2026-10-05", "A,2026-10-05,,A,2026-10-05"]) == ""
+}
+
+test "only a trading day under the former name, before the renaming, makes one instrument two" {
+  other = each("WAS,2026-10-03,,,", "WAS,,2026-09-30,,", "WAS,,,B,2026-10-03", "B,,,WAS,2026-10-01")
+  expect lines_at_fault([other, "NOW,2026-10-05,,WAS,2026-10-05"]) == ""
+}
+
+test "the first instrument that's listed as two is reported, once the rows are otherwise sound" {
+  rows: List<Str> = ["A,,,,", "B,,,,", "C,2026-10-05,,B,2026-10-05", "D,2026-10-02,,A,2026-10-02"]
+  expect lines_at_fault(rows) == "4 3"
+  expect lines_at_fault(rows + ["E,soon,,,"]) == "6"
+}
+
 const export_headings = "date,instrument,trades\n"
 
 // Reads the exports as a.csv and b.csv, for A, and for B, which is listed from the third day.

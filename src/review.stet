@@ -15,6 +15,7 @@ pub data Instrument {
   old_tick: Tick?,
   days: List<Day>,
   renaming: Renaming? = none,
+  first_day: Date? = none,
 } where price is not none or days.all(day => day is :not_listed)
 
 pub fn Instrument.name_on(self, date: Date) -> Str {
