@@ -924,3 +924,14 @@ test "otherwise two instruments may use one name" with scenarios {
     expect run_exports() == CommandResult { stdout: expected }
   })
 }
+
+const no_dates =
+  "there are no date columns. Add one for each trading day, or use --calendar and --trades"
+
+test "without a calendar, instruments with no date columns stop the review" with scenarios {
+  rows = each("ALDER,142.6,3,0.2\nBIRCH,100,2,0.05\n", "")
+  with_tool(() => {
+    write_file("instruments.csv", "instrument,price,old_band,old_tick\n{rows}")
+    expect run_review("--where 'new_band > old_band'") == refusal(1, "instruments.csv: {no_dates}")
+  })
+}
