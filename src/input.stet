@@ -123,6 +123,9 @@ pub fn read_instruments(text: Str, trading_days: Calendar? = none) -> Period {
     result.instruments.all_distinct(instrument => instrument.name)
   }
 
+  // A review has days, so an instrument is unrated only if its row says that it wasn't listed.
+  claim if succeeds { result.dates.size > 0 }
+
   // No row is passed over. The extra call is the one that finds the end of the file.
   claim if succeeds { next_record.calls.size == result.instruments.size + 1 }
   claim if succeeds and trading_days is some(days) {

@@ -205,6 +205,10 @@ def check(instrument_count, day_count, conditions, order):
     for typed, _ in conditions:
         command += ["--where", typed]
     outcome = run(command)
+    if not dates:
+        assert (outcome.returncode, outcome.stdout) == (1, ""), outcome
+        assert "date columns" in outcome.stderr and "--calendar" in outcome.stderr, outcome
+        return
     check_warnings(outcome, quiet_day_warnings(dates, instruments))
     check_report(outcome.stdout, expected, command)
 
@@ -405,7 +409,7 @@ USUAL_CONDITIONS = [
 ]
 
 if __name__ == "__main__":
-    for attempt in range(1200):
+    for attempt in range(1400):  # About 1,200 have date columns.
         fields = rng.sample(FIELDS + FLAGS, rng.randrange(4))
         order = [(field, rng.choice([1, -1])) for field in fields]
         if attempt < 300:
