@@ -36,7 +36,8 @@
 - An unrated instrument gets no new tick. Its old band and tick are still printed.
 - Gaining or losing a band is a change, and so is gaining or losing a tick.
 - Sorting, like a condition, sees the average as it's printed.
-- Without a calendar, a file with no date columns leaves every instrument unrated.
+- Without a calendar, a file with no date columns is refused, even if it has no rows. If it has an
+  unknown heading too, the message says both.
 - A file with an unknown or repeated heading is refused, as is one that names an instrument twice.
 - A name with a line break is refused, even in quotes, since two stray quotes would otherwise make
   one name of all the rows between them.

@@ -39,6 +39,7 @@ cell is cut short, and may then give wrong bands and ticks without warning.
 
 **The instruments** have a row each, with `instrument`, `price`, `old_band`, `old_tick`, and a column
 for each of the venue's trading days in the period, headed by its date, such as `2026-10-01`.
+Without `--calendar`, a file with no date columns is a mistake.
 
 | A day's cell | Means |
 |-|-|

@@ -338,6 +338,9 @@ spec fn is_day_heading(heading: Str) -> Bool {
 
 data DayColumn { at: Int, date: Date }
 
+const no_dates =
+  "there are no date columns. Add one for each trading day, or use --calendar and --trades"
+
 fn find_day_columns(headings: [Text]) -> List<DayColumn> {
   claim if succeeds {
     result.map(column => column.at)
@@ -352,14 +355,20 @@ fn find_day_columns(headings: [Text]) -> List<DayColumn> {
   var day_columns = List<DayColumn>()
   for at, heading in headings {
     if named.has(heading) { continue }
-    date = Date.read(heading) else fail Mistake {
-      message: "the heading \"{heading}\" isn't a date such as 2026-10-01, or one of "
-        + named.join(", "),
+    date = Date.read(heading) else {
+      // A file that was meant for exports may get here too, by its first_day or the like.
+      also = if headings.all(other => Date.read(other) is none) { ", and {no_dates}" } else { "" }
+      fail Mistake {
+        message: "the heading \"{heading}\" isn't a date such as 2026-10-01, or one of "
+          + named.join(", ")
+          + also,
+      }
     }
 
     day_columns.push(DayColumn { at, date })
   }
 
+  if day_columns.is_empty() { fail Mistake { message: no_dates } }
   day_columns
 }
 

@@ -74,11 +74,10 @@ test "an empty cell is a day without trading, and n/a is no day" {
   ]
 }
 
-test "days may be among the other columns, or absent" {
+test "days may be among the other columns, but not absent" {
   period = read_instruments("2026-10-01,price,old_tick,old_band,instrument\n3,1,,,A")
   expect period.instruments[0].days == [:traded(3)]
-  expect read_instruments("instrument,price,old_band,old_tick\nA,1,,").instruments[0].days
-    .is_empty()
+  expect instruments_mistake("instrument,price,old_band,old_tick\n{each("A,1,,", "")}") == no_dates
 }
 
 test "the dates are in the order of their columns, like each instrument's days" {
@@ -89,9 +88,11 @@ test "the dates are in the order of their columns, like each instrument's days" 
 
 test "a heading that's not a date is refused, so that no day is lost or counted twice" {
   heading = each("2026-10-32", "2026-10-1", "+2026-10-01", "1 oct", "")
-  expect instruments_mistake("instrument,price,old_band,old_tick,{heading}\n")
-    == "the heading \"{heading}\" isn't a date such as 2026-10-01, or one of "
-      + "instrument, price, old_band, old_tick"
+  headings = "instrument,price,old_band,old_tick,{heading}"
+  problem = "the heading \"{heading}\" isn't a date such as 2026-10-01, or one of "
+    + "instrument, price, old_band, old_tick"
+  expect instruments_mistake("{headings},2026-10-02\n") == problem
+  expect instruments_mistake("{headings}\n") == "{problem}, and {no_dates}"
 }
 
 test "a day can't have two columns" {
@@ -144,14 +145,20 @@ fn with_two_quotes(text: Str) -> List<Text> {
 
 test "wherever two quotes fall, each line is an instrument or the file is refused" {
   (headings, rows) = each(
-    ("instrument,price,old_band,old_tick\n", "A,1,,\nB,2,,\nC,3,,\n"),
-    ("price,instrument,old_band,old_tick\n", "1,A,,\n2,B,,\n3,C,,\n"),
-    ("price,old_band,old_tick,instrument\n", "1,,,A\n2,,,B\n3,,,C\n"),
+    ("instrument,price,2026-10-01,old_band,old_tick\n", "A,1,,,\nB,2,,,\nC,3,,,\n"),
+    ("price,instrument,2026-10-01,old_band,old_tick\n", "1,A,,,\n2,B,,,\n3,C,,,\n"),
+    ("price,2026-10-01,old_band,old_tick,instrument\n", "1,,,,A\n2,,,,B\n3,,,,C\n"),
   )
+  expect read_instruments(headings + rows).instruments.size == 3
   for quoted in with_two_quotes(rows) {
     period = read_instruments(headings + quoted) catch _ { continue }
     expect period.instruments.size == quoted.lines().size
   }
+}
+
+test "a last day that holds only a quoted line break is empty, and hides no instrument" {
+  period = read_instruments(instrument_headings + "A,1,,,1,\"\n\"\nB,1,,,2,3")
+  expect period.instruments.map(instrument => instrument.days[1]) == [Day.no_trading, :traded(3)]
 }
 
 test "wherever two quotes fall, each line is a row of the table or the file is refused" {
@@ -282,7 +289,7 @@ test "date columns are refused with a calendar, and listing dates without one" {
       + "instrument, price, old_band, old_tick, first_day, last_day, former_name, renamed_on"
   expect instruments_mistake(listed_headings)
     == `the heading "first_day" isn't a date such as 2026-10-01, or one of `
-      + "instrument, price, old_band, old_tick"
+      + "instrument, price, old_band, old_tick, and {no_dates}"
 }
 
 test "names have the same rules with a calendar" {
@@ -338,7 +345,7 @@ test "a renaming's columns are refused without a calendar" {
   heading = each("former_name", "renamed_on")
   expect instruments_mistake("instrument,price,old_band,old_tick,{heading}\n")
     == "the heading \"{heading}\" isn't a date such as 2026-10-01, or one of "
-      + "instrument, price, old_band, old_tick"
+      + "instrument, price, old_band, old_tick, and {no_dates}"
 }
 
 // Each of `rows` has an instrument, first_day, last_day, former_name and renamed_on. Returns the

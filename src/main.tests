@@ -172,7 +172,8 @@ test "names that differ in case are different instruments, and sort by their byt
   with_tool(() => {
     write_file(
       "instruments.csv",
-      "instrument,price,old_band,old_tick\nabc,,,\nÉa,,,\nZed,,,\nABC,,,\nab,,,\n",
+      "instrument,price,old_band,old_tick,2026-10-01\n"
+        + "abc,,,,n/a\nÉa,,,,n/a\nZed,,,,n/a\nABC,,,,n/a\nab,,,,n/a\n",
     )
     expect printed_names("-s instrument") == "ABC Zed ab abc Éa"
     expect printed_names("-s -instrument") == "Éa abc ab Zed ABC"
@@ -182,12 +183,12 @@ test "names that differ in case are different instruments, and sort by their byt
 }
 
 test "a name that's pasted with a no-break space is still that name" with scenarios {
-  pasted = "instrument,price,old_band,old_tick\nALDER\u{a0},,,\n"
+  pasted = "instrument,price,old_band,old_tick,2026-10-01\nALDER\u{a0},,,,n/a\n"
   with_tool(() => {
     write_file("instruments.csv", pasted)
     expect printed_names(`-w 'instrument = "ALDER"'`) == "ALDER"
 
-    write_file("instruments.csv", pasted + "ALDER,,,\n")
+    write_file("instruments.csv", pasted + "ALDER,,,,n/a\n")
     expect run_review()
       == refusal(1, "instruments.csv: line 3, column instrument: ALDER is already on line 2")
   })
@@ -204,7 +205,7 @@ test "a missing value is null, and gaining or losing a band is a change" with sc
 
 test "an instrument that had no band and gets none hasn't changed" with scenarios {
   with_tool(() => {
-    write_file("instruments.csv", "instrument,price,old_band,old_tick\nA,,,\n")
+    write_file("instruments.csv", "instrument,price,old_band,old_tick,2026-10-01\nA,,,,n/a\n")
     expect printed_names("-w 'band_changed or tick_changed'") == ""
     expect printed_names("-w 'new_band != old_band'") == "A"
   })
