@@ -936,3 +936,20 @@ test "without a calendar, instruments with no date columns stop the review" with
     expect run_review("--where 'new_band > old_band'") == refusal(1, "instruments.csv: {no_dates}")
   })
 }
+
+test "a refused price gets the right reason" with scenarios {
+  (rows, problem) = each(
+    (
+      "ALDER,92233720369,3,0.2,710\n",
+      "line 2, column price: is too large: the limit is 92233720368.54775807",
+    ),
+    (
+      "ALDER,0.5,4,1E-05,710\nBIRCH,1E+02,2,0.05,12\n",
+      "line 3, column price: this exponent isn't accepted, so write the number in plain digits",
+    ),
+  )
+  with_tool(() => {
+    write_file("instruments.csv", "instrument,price,old_band,old_tick,2026-10-01\n{rows}")
+    expect run_review() == refusal(1, "instruments.csv: {problem}")
+  })
+}
