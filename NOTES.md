@@ -67,6 +67,9 @@
 - A day may have up to 4,294,967,295 trades. A price may be 0 but not negative, and a tick must be
   above 0. A number with too many decimal places is refused, and never rounded, unless the extra
   places are all zeros.
+- A price or tick may be up to 92233720368.54775807, and `min_trades` up to 92233720368547758.07. A
+  refused one's message gives the first of these that's wrong: its exponent, its size or sign, and
+  its decimal places.
 - An old band or tick needn't be in today's table.
 - A condition that names an unknown field, or compares values of different kinds, is refused even
   if no row would reach that part of it.

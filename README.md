@@ -56,6 +56,7 @@ Leave `old_band` and `old_tick` empty for a new listing.
 higher `min_trades`. The lowest band, and each band's lowest range, must start at 0.
 
 Prices and ticks may have 8 decimal places, and be up to 92 billion. `min_trades` may have 2 places.
+All of these may have a negative exponent of up to three digits, as in `1E-05`, but not one like `1E+02`.
 
 ## Reviewing from exports
 `--calendar` and `--trades` have to be used together. Dates look like `2026-10-01`, and rows may be

@@ -3,13 +3,14 @@
 // They all refuse a column that they don't know. Ignoring one would drop a day whose heading is
 // mistyped from every average, or pass over an upper limit that the table's author relied on.
 import csv
+import decimal { Unbounded }
 import time { Date }
 import unicode
 import ./calendar { Calendar }
 import ./ledger { ExportRow, Ledger, Place, Repeat, Stray }
 import ./review { Day, Instrument, Renaming }
 import ./splits
-import ./tick_table { Band, Flaw, Price, TableRow, Tick, TickTable }
+import ./tick_table { Amount, Band, Flaw, Hundredths, Price, TableRow, Tick, TickTable }
 
 // A mistake in a file, in words for the person who has to mend it.
 pub data Mistake { message: Text }
@@ -52,7 +53,34 @@ fn next_record<T: csv.Csv + Owned>(edit reader: csv.Reader) -> T? {
 }
 
 fn decode<T: csv.Csv + Owned>(reader: csv.Reader) -> T {
-  reader.decode<T>(cell_rules) catch e { fail Mistake.in_cell(e.line, e.column, "{e.message}") }
+  reader.decode<T>(cell_rules) catch e {
+    fail Mistake.in_cell(e.line, e.column, decimal_problem(reader, e.column) else "{e.message}")
+  }
+}
+
+// The CSV library blames the decimal places for every decimal that it can't read. This returns the
+// reason where it's something else.
+fn decimal_problem(reader: csv.Reader, column: Str) -> Text? {
+  limit = match column {
+    "price" | "old_tick" | "min_price" | "tick" => Unbounded.of(Amount.units(Int.max_value()))
+    "min_trades" => Unbounded.of(Hundredths.units(Int.max_value()))
+    else => return none
+  }
+
+  cell = (try reader.get(column)).trim().lower_ascii()
+  number = try Unbounded.read(cell)
+
+  // The library accepts only a minus sign and up to three digits, as in 1E-05.
+  if cell.cut('e').1 is some(exponent) and not (exponent.starts_with("-") and exponent.size <= 4) {
+    return "this exponent isn't accepted, so write the number in plain digits"
+  }
+
+  if number.compare(limit) > 0 { return "is too large: the limit is {limit}" }
+  if number.is_negative {
+    return if column.ends_with("tick") { "must be above 0" } else { "can't be negative" }
+  }
+
+  none
 }
 
 pub fn read_table(text: Str) -> TickTable {

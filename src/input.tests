@@ -34,6 +34,19 @@ test "a bad cell in a table is named" {
     == "line 2: a row has a different number of cells than the header"
 }
 
+test "a table's number that's too large, or has the wrong exponent, is refused for that" {
+  expect table_mistake(table_headings + "1,92233720368547758.08,0,1")
+    == "line 2, column min_trades: is too large: the limit is 92233720368547758.07"
+  expect table_mistake(table_headings + "1,0,0,92233720369")
+    == "line 2, column tick: is too large: the limit is 92233720368.54775807"
+  expect table_mistake(table_headings + "1,0,-92233720369,1")
+    == "line 2, column min_price: can't be negative"
+  expect table_mistake(table_headings + "1,0,{each("1e2", "0E+00", "1E-0005")},1")
+    == "line 2, column min_price: this exponent isn't accepted, so write the number in plain digits"
+  expect table_mistake(table_headings + "1,0,0,-1") == "line 2, column tick: must be above 0"
+  expect table_mistake(table_headings + "1,0,0,1E-05") == ""
+}
+
 test "each flaw in a table is explained" {
   expect table_mistake(table_headings) == "the lowest band must have min_trades 0"
   expect table_mistake(table_headings + "1,0,1,1") == "band 1 needs a row with min_price 0"
