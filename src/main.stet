@@ -144,8 +144,8 @@ fn run(options: Options) {
   // A warning only ever follows a whole report, and is about all of the instruments.
   claim never uses Stderr except [warn]
   claim before warn(_) { io.with_stdout returned _ }
-  claim before warnings.of_quiet_days(checked) {
-    any report_rows(reviewed, _, _, _) returned _ { reviewed == checked.instruments }
+  claim before report_rows(reviewed, _, _, _) {
+    any warnings.of_quiet_days(checked) returned _ { checked.instruments == reviewed }
   }
 
   claim if succeeds {
@@ -182,12 +182,13 @@ fn run(options: Options) {
     }
   }
 
+  quiet_days = warnings.of_quiet_days(period)
   rows = report_rows(period.instruments, ticks, wanted, sort_keys)
   io.with_stdout(print => print(report.render(rows))) catch e {
     fail Failure { exit_code: 3, message: "the report is incomplete: {e.text()}" }
   }
 
-  if warnings.of_quiet_days(period) is some(message) { warn(message) }
+  if quiet_days is some(message) { warn(message) }
   if trades_outside is some(message) { warn(message) }
 }
 
