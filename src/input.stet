@@ -376,7 +376,7 @@ fn find_day_columns(headings: [Text]) -> List<DayColumn> {
   }
 
   claim if succeeds {
-    every column in result { Date.read(headings[column.at]) == column.date }
+    result.size > 0 and every column in result { Date.read(headings[column.at]) == column.date }
   }
 
   named = csv.column_names<Listing>()
