@@ -56,7 +56,7 @@ Leave `old_band` and `old_tick` empty for a new listing.
 higher `min_trades`. The lowest band, and each band's lowest range, must start at 0.
 
 Prices and ticks may have 8 decimal places, and be up to 92 billion. `min_trades` may have 2 places.
-All of these may have a negative exponent of up to three digits, as in `1E-05`, but not one like `1E+02`.
+Each may have a negative exponent of up to three digits, as in `1E-05`, but none like `1E+02`.
 
 ## Reviewing from exports
 `--calendar` and `--trades` have to be used together. Dates look like `2026-10-01`, and rows may be
@@ -99,7 +99,7 @@ Two rows with no renaming filled in can't be told from two instruments.
 3. Of the rows that remain, two for the same instrument and date are a mistake, even if they agree.
 4. It's a mistake if no row remains for a calendar day on which some instrument was listed, since an
    export is probably missing. If the day really was quiet, add one row with 0 trades for an
-   instrument that was listed.
+   instrument that was listed. That day is then only warned of.
 
 **An export that lacks only some of a day's rows can't be detected.** Those instruments count as
 having no trades that day, and may get too low a band without warning.
@@ -116,8 +116,8 @@ report was written, so piping a long one into `head` loses them.
    exports, then their earliest and latest dates, and the period's first and last. Check the
    calendar's ends, and the rows' dates.
 
-They come in that order, and with nothing to warn of, standard error stays empty. **That doesn't mean
-that the files are complete.** The warnings can't catch:
+They come in that order, and with nothing to warn of, standard error stays empty. **That doesn't
+mean that the files are complete.** The warnings can't catch:
 - a day that lacks only some of its trades, even if just one trade is left
 - a missing date column, or a day that's missing from both the calendar and the exports
 - a date that's mistyped as another trading day in the period, unless the instrument already has a
@@ -153,6 +153,8 @@ end could still give a wrong report, and these jobs are only tested:
 - **Conditions:** reading and passing on `--where` and `--sort`, and whether a row meets a condition.
 - **Laying out the report:** that each row gets its line, with the right digits in the right columns.
 - **Mistakes:** that a message names the right one and where it is, and which exit code it gets.
+- **Writing the warnings:** that each line has the dates and the count that were found, that they
+  come in order, and that one which can't be written leaves the exit code alone.
 
 **Bands and ticks** are proved for every table and instrument:
 - Each instrument gets a result, with no crash or overflow, however many days and trades there are.
@@ -165,17 +167,20 @@ end could still give a wrong report, and these jobs are only tested:
 
 **Reading** is proved in these parts:
 - A day's cell means just what "The files" says, and anything else is refused.
-- Without a calendar, every column but the four named ones is a day.
+- Without a calendar, every column but the four named ones is a day. A review has at least one day.
 - With a calendar, an instrument's days are exactly the calendar's days from its `first_day` to its
   `last_day`.
 - A renaming with only one of its two cells filled is refused. With both, it's kept as given.
 - Each row that's read gives one instrument, and no two have the same present name.
+- An instrument is found to have a row for each of its names just when "Reviewing from exports" says
+  so. The first such row is the one that's found, and the instruments are then refused.
 - A table is accepted if, and only if, its bands and ranges follow the rules in "The files" and no
   range is given twice.
 
 **Counting the exports' rows** is proved:
 - Every trade dated in the period is counted exactly once, for the one instrument that was listed
   under that name on that date, or else its row is refused.
+- The rows with trades outside the period are counted exactly, with their earliest and latest dates.
 - A well-formed row is refused just when rule 2 or 3 of "Reviewing from exports" says so.
 - A day is reported as missing just when rule 4 says so, and it's the earliest such day.
 - No row changes which days an instrument's average is over.
@@ -195,11 +200,19 @@ That exports give the same report as date columns is only tested.
 if a day is missing from the exports. A review exits with 0 only if all the text that was laid out
 has been written.
 
+**Warnings** are proved to come only after a whole report, and to be about all the instruments. A
+review that exits with 0 has tried to print each one that's due:
+- One is due if some day had an instrument listed and no trade. Just those days are found, in date
+  order. Matching each day with its date is only tested.
+- The other is due if a row with trades was outside the period.
+
 The command as a whole isn't proved never to crash. It makes checks as it runs, and one that failed
 would end the run before any of the report was printed.
 
-test/model.py compares whole reports with a separate model of the spec. It tries 1,200 small reviews
+test/model.py compares whole reports with a separate model of the spec. It tries 1,400 small reviews
 with random tables, conditions and sort orders. It also tries 3,000 small reviews from exports,
 shuffled, split and often with mistakes, half of them with renamings. Each has to give the same report
-as its date columns, or name the first mistake. test/large.py does the same for 50,000 instruments
-over 92 days, and for a year of exports for 10,000.
+as its date columns, or name the first mistake. Each report has to come with just the warnings that
+the model expects. test/large.py does the same for 50,000 instruments over 92 days, and for a year
+of exports for 10,000. test/reasons.py tries about 2,000 ways to write a price, tick or threshold,
+and each has to be accepted, or refused for a reason that's true of it.

@@ -1,4 +1,6 @@
 # Reviews
+Each review describes the program as it was then. Gaps 3 and 8 now get a warning, and the files in
+gaps 7 and 10 are now refused.
 
 ## 2027-01-07, at 70a5288: no bug found
 
