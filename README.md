@@ -58,6 +58,8 @@ higher `min_trades`. The lowest band, and each band's lowest range, must start a
 Prices and ticks may have 8 decimal places, and be up to 92 billion. `min_trades` may have 2 places.
 Each may have a negative exponent of up to three digits, as in `1E-05`, but none like `1E+02`.
 
+Names that look alike, such as `alder` and `ALDER`, are different instruments.
+
 ## Reviewing from exports
 `--calendar` and `--trades` have to be used together. Dates look like `2026-10-01`, and rows may be
 in any order.
