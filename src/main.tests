@@ -1,11 +1,16 @@
 // These tests run the real main on a simulated machine.
 import time { Date }
+
 import server/scenarios { CommandResult, run_command, start_command, write_file }
 
 const example_instruments: [u8] = embed "../examples/instruments.csv"
+
 const example_table: [u8] = embed "../examples/table.csv"
+
 const example_listings: [u8] = embed "../examples/listings.csv"
+
 const example_days: [u8] = embed "../examples/days.csv"
+
 const example_export: [u8] = embed "../examples/october.csv"
 
 // Runs a test's commands on a machine that has the example files.
@@ -97,19 +102,29 @@ test "the command line is checked before the files" with scenarios {
   })
 }
 
-// Changes one byte of a file, or cuts the file off there.
+// Changes one byte of each file in turn, or cuts the file off there.
 test "a damaged file gives a report or a refusal, and never a crash" (
-  in_table: Bool,
   position: u16,
   new_byte: Ascii?,
 ) with scenarios {
-  var bytes = if in_table { copy example_table } else { copy example_instruments }
-  at = Int(position) % bytes.size
-  if new_byte is some(byte) { bytes[at] = byte } else { bytes.truncate(at) }
+  files = [
+    ("instruments.csv", example_instruments, false),
+    ("table.csv", example_table, false),
+    ("listings.csv", example_listings, true),
+    ("days.csv", example_days, true),
+    ("october.csv", example_export, true),
+  ]
   with_tool(() => {
-    write_file(if in_table { "table.csv" } else { "instruments.csv" }, bytes)
-    outcome = run_review()
-    expect outcome.exit_code == if outcome.stdout.is_empty() { 1 } else { 0 }
+    for (name, contents, with_exports) in files {
+      var bytes = copy contents
+      at = Int(position) % bytes.size
+      if new_byte is some(byte) { bytes[at] = byte } else { bytes.truncate(at) }
+      write_file(name, bytes)
+      outcome = if with_exports { run_exports() } else { run_review() }
+      expect outcome.exit_code == if outcome.stdout.is_empty() { 1 } else { 0 }
+
+      write_file(name, contents)
+    }
   })
 }
 
@@ -513,28 +528,6 @@ test "mistakes in the files are reported in order, and missing days last" with s
 
     write_file("a.csv", "date,instrument,trades\n")
     expect run_exports(exports) == missing_day(5, "2026-10-06")
-  })
-}
-
-// Changes one byte of a file, or cuts the file off there.
-test "a damaged calendar, listing or export gives a report or a refusal, and never a crash" (
-  which: u8,
-  position: u16,
-  new_byte: Ascii?,
-) with scenarios {
-  files = [
-    ("listings.csv", example_listings),
-    ("days.csv", example_days),
-    ("october.csv", example_export),
-  ]
-  (name, contents) = files[Int(which) % files.size]
-  var bytes = copy contents
-  at = Int(position) % bytes.size
-  if new_byte is some(byte) { bytes[at] = byte } else { bytes.truncate(at) }
-  with_tool(() => {
-    write_file(name, bytes)
-    outcome = run_exports()
-    expect outcome.exit_code == if outcome.stdout.is_empty() { 1 } else { 0 }
   })
 }
 
