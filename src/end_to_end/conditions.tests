@@ -63,3 +63,17 @@ test "a mistake in a condition stops the review" with scenarios {
     expect run_review("-w 'price >'") == refusal(2, "--where: expected a name or a value at byte 7")
   })
 }
+
+test "an unknown field is refused even if no row would reach it" with scenarios {
+  with_tool(() => {
+    write_file(
+      "instruments.csv",
+      "instrument,price,old_band,old_tick,2026-10-01\nALDER,142.6,3,0.2,710\n",
+    )
+    expect run_review("--where 'unrated and prise > 100'") == refusal(
+      2,
+      "--where: there's no field named prise. The fields are instrument, price, days, average, "
+        + "old_band, new_band, old_tick, new_tick, band_changed, tick_changed, unrated",
+    )
+  })
+}

@@ -57,6 +57,18 @@ test "without a calendar, instruments with no date columns stop the review" with
   })
 }
 
+test "a space outside a quoted cell's quotes stops the review" with scenarios {
+  (price, problem) = each(
+    (` "100"`, "an unquoted cell contains a quote"),
+    (`"100" `, "there's text after a cell's closing quote"),
+  )
+  start = "instrument,price,old_band,old_tick,2026-10-01\nALDER,142.6,3,0.2,710\n"
+  with_tool(() => {
+    write_file("instruments.csv", start + "BIRCH,{price},2,0.05,12\n")
+    expect run_review() == refusal(1, "instruments.csv: line 3: {problem}")
+  })
+}
+
 test "a refused price gets the right reason" with scenarios {
   (rows, problem) = each(
     (
@@ -71,6 +83,21 @@ test "a refused price gets the right reason" with scenarios {
   with_tool(() => {
     write_file("instruments.csv", "instrument,price,old_band,old_tick,2026-10-01\n{rows}")
     expect run_review() == refusal(1, "instruments.csv: {problem}")
+  })
+}
+
+test "a threshold that's too large is reported before a mistake in the instruments" with scenarios {
+  instruments = """
+    instrument,price,old_band,old_tick,2026-10-01
+    ALDER,142.6,3,0.2,710
+    ALDER,1,,,1
+
+    """
+  problem = "line 14, column min_trades: is too large: the limit is 92233720368547758.07"
+  with_tool(() => {
+    write_file("instruments.csv", instruments)
+    write_file("table.csv", concat([example_table, "5,92233720368547758.08,0,0.001\n"]))
+    expect run_review() == refusal(1, "table.csv: {problem}")
   })
 }
 

@@ -23,6 +23,16 @@ const willow_rows = """
 
   """
 
+// WILLOW was SALLOW until 5 October, and a new SALLOW is listed from `first_day`.
+fn sallow_taken_over_on(first_day: Str) -> Text {
+  """
+    instrument,price,old_band,old_tick,first_day,former_name,renamed_on
+    WILLOW,100,2,0.5,,SALLOW,2026-10-05
+    SALLOW,5,,,{first_day},,
+
+    """
+}
+
 test "a renamed instrument has one row, with the trades under both its names" with scenarios {
   expected = """
     instrument  price  days  average  old_band  new_band  old_tick  new_tick
@@ -271,6 +281,37 @@ test "otherwise two instruments may use one name" with scenarios {
   })
 }
 
+test "two instruments may swap names" with scenarios {
+  listings = """
+    instrument,price,old_band,old_tick,former_name,renamed_on
+    ASH,10,3,0.02,ELM,2026-10-05
+    ELM,100,1,1,ASH,2026-10-05
+
+    """
+  export = """
+    date,instrument,trades
+    2026-10-01,ELM,700
+    2026-10-01,ASH,9
+    2026-10-02,ELM,500
+    2026-10-02,ASH,11
+    2026-10-05,ASH,650
+    2026-10-05,ELM,19
+    2026-10-06,ASH,550
+
+    """
+  expected = """
+    instrument  price  days  average  old_band  new_band  old_tick  new_tick
+    ASH            10     4   600.00         3         4      0.02      0.01
+    ELM           100     4     9.75         1         1      1.00      1.00
+
+    """
+  with_tool(() => {
+    write_file("listings.csv", listings)
+    write_file("october.csv", export)
+    expect run_exports() == CommandResult { stdout: expected }
+  })
+}
+
 test "trades that could be either of two instruments' stop the review" with scenarios {
   with_tool(() => {
     write_file("listings.csv", renamed_listings + "SALLOW,5,,,,\n")
@@ -279,6 +320,30 @@ test "trades that could be either of two instruments' stop the review" with scen
       1,
       "october.csv: line 6: SALLOW has trades on 2026-10-01, but both WILLOW and SALLOW were "
         + "listed under that name then. Check their first_day, last_day and renamed_on",
+    )
+  })
+}
+
+test "a name that's taken over before it's given up stops the review" with scenarios {
+  with_tool(() => {
+    write_file("listings.csv", sallow_taken_over_on("2026-10-02"))
+    write_file("october.csv", "date,instrument,trades\n" + willow_rows)
+    expect run_exports() == refusal(
+      1,
+      "october.csv: line 3: SALLOW has trades on 2026-10-02, but both WILLOW and SALLOW were "
+        + "listed under that name then. Check their first_day, last_day and renamed_on",
+    )
+  })
+}
+
+test "padding under a name that was handed on is a repeat of its new owner's row" with scenarios {
+  rows = willow_rows + "2026-10-05,SALLOW,30\n2026-10-05,SALLOW,0\n"
+  with_tool(() => {
+    write_file("listings.csv", sallow_taken_over_on("2026-10-05"))
+    write_file("october.csv", "date,instrument,trades\n" + rows)
+    expect run_exports() == refusal(
+      1,
+      "october.csv: line 7: SALLOW already has a row for 2026-10-05, on line 6 of october.csv",
     )
   })
 }

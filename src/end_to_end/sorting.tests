@@ -1,5 +1,5 @@
 // Ordering rows with --sort.
-import server/scenarios
+import server/scenarios { CommandResult, write_file }
 import ../main { printed_names, refusal, run_review, with_tool }
 
 test "rows are sorted by each field in turn, and ties keep the file's order" with scenarios {
@@ -16,6 +16,40 @@ test "missing values go last in either direction" with scenarios {
   with_tool(() => {
     expect printed_names("-s average") == "MAPLE CEDAR BIRCH LARCH HAZEL ALDER ROWAN"
     expect printed_names("-s -average") == "ALDER HAZEL LARCH BIRCH CEDAR MAPLE ROWAN"
+  })
+}
+
+test "a later field breaks ties among the picked rows, with its missing values last"
+    with scenarios {
+  instruments = """
+    instrument,price,old_band,old_tick,2026-10-01
+    ROWAN,,2,0.05,n/a
+    LARCH,36.2,,,90
+    PINE,12,2,0.05,80
+    BIRCH,100,2,0.5,12
+    ASPEN,5,2,0.005,599
+    ALDER,142.6,3,0.2,600
+    HOLLY,8,4,0.001,79
+    MAPLE,0.84,2,0.005,
+    TEAK,150,4,0.1,80
+    GUM,3,,,n/a
+
+    """
+  expected = """
+    instrument   price  days  average  old_band  new_band  old_tick  new_tick
+    ALDER       142.60     1      600         3         4     0.200     0.100
+    PINE         12.00     1       80         2         3     0.050     0.020
+    ASPEN         5.00     1      599         2         3     0.005     0.002
+    TEAK        150.00     1       80         4         3     0.100     0.200
+    LARCH        36.20     1       90         -         3         -     0.020
+    MAPLE         0.84     1        0         2         1     0.005     0.010
+    ROWAN            -     0        -         2   unrated     0.050         -
+
+    """
+  conditions = `-w band_changed -w 'unrated or instrument not like "_o%"'`
+  with_tool(() => {
+    write_file("instruments.csv", instruments)
+    expect run_review("{conditions} -s -new_band -s old_band") == CommandResult { stdout: expected }
   })
 }
 

@@ -1,6 +1,6 @@
 // The warnings of quiet days, and of trades outside the period.
 import time { Date }
-import server/scenarios { CommandResult, write_file }
+import server/scenarios { CommandResult, start_command, write_file }
 import ../main {
   example_export, outside_warning, printed_names, quiet_warning, run_exports, run_review, with_tool,
 }
@@ -99,5 +99,17 @@ test "a row with a mistyped year is warned of" with scenarios {
   with_tool(() => {
     write_file("october.csv", example_export_without("2026-10-06,ALDER") + "2025-10-06,ALDER,820\n")
     expect run_exports().stderr == outside_warning("1 row", "2025-10-06 to 2025-10-06")
+  })
+}
+
+test "a run whose reader stops early prints no warnings" with scenarios {
+  with_tool(() => {
+    write_file("instruments.csv", "instrument,price,old_band,old_tick,2026-10-01\nA,1,,,0\n")
+    expect run_review().stderr == quiet_warning("2026-10-01")
+
+    process = start_command("instruments.csv table.csv")
+    process.close_output()
+    expect process.wait_for_exit(1m) == 141
+    expect process.stderr() == ""
   })
 }
