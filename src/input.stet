@@ -126,10 +126,10 @@ pub fn read_calendar(text: Str) -> Calendar {
   Calendar.of(line_of) else fail Mistake { message: "the calendar has no dates" }
 }
 
-// The columns of the instruments file, apart from its days.
-data Listing { instrument: Text, price: Price?, old_band: Band?, old_tick: Tick? }
+// The columns that both forms of the instruments file have.
+data InstrumentCells { instrument: Text, price: Price?, old_band: Band?, old_tick: Tick? }
 
-Listing is csv.Csv
+InstrumentCells is csv.Csv
 
 // The columns that it may have in place of its days, if there's a calendar.
 data ListedDates { first_day: Date?, last_day: Date? }
@@ -142,11 +142,11 @@ data RenamingCells { former_name: Text = "", renamed_on: Date? }
 RenamingCells is csv.Csv
 
 // Each instrument has a day for each of `dates`, in the same order, which needn't be date order.
-pub data Period { dates: List<Date>, instruments: List<Instrument> }
+pub data DailyTrades { dates: List<Date>, instruments: List<Instrument> }
   where instruments.all(instrument => instrument.days.size == dates.size)
 
-// With a calendar, each instrument gets the calendar's days, and no trades yet.
-pub fn read_instruments(text: Str, trading_days: Calendar? = none) -> Period {
+// Reads the instruments of a file that has a column for each day.
+pub fn read_date_columns(text: Str) -> DailyTrades {
   claim if succeeds {
     result.instruments.all_distinct(instrument => instrument.name)
   }
@@ -156,60 +156,78 @@ pub fn read_instruments(text: Str, trading_days: Calendar? = none) -> Period {
 
   // No row is passed over. The extra call is the one that finds the end of the file.
   claim if succeeds { next_record.calls.size == result.instruments.size + 1 }
-  claim if succeeds and trading_days is some(days) {
-    every instrument in result.instruments { ledger.is_blank(instrument, days) }
+
+  var reader = open(text, csv.column_names<InstrumentCells>())
+  day_columns = find_day_columns(reader.names)
+  var instruments = List<Instrument>(), line_of = Map<Text, Int>()
+  while next_record<InstrumentCells>(edit reader) is some(cells) {
+    invariant next_record.calls.size == instruments.size
+    invariant have_own_lines(instruments, line_of)
+    invariant every instrument in instruments { instrument.days.size == day_columns.size }
+
+    name = read_new_name(cells.instrument, reader.line, edit line_of)
+    instruments.push(instrument_from_date_columns(name, cells, reader, day_columns))
   }
+
+  DailyTrades { dates: day_columns.map(column => column.date), instruments }
+}
+
+// Reads the instruments of a file that goes with a calendar. Each gets the calendar's days, and no
+// trades yet.
+pub fn read_listings(text: Str, trading_days: Calendar) -> List<Instrument> {
+  claim if succeeds { result.all_distinct(instrument => instrument.name) }
+  claim if succeeds {
+    every instrument in result { ledger.is_blank(instrument, trading_days) }
+  }
+
+  // No row is passed over. The extra call is the one that finds the end of the file.
+  claim if succeeds { next_record.calls.size == result.size + 1 }
 
   // No renamed instrument has a second row under its former name.
-  claim if succeeds and trading_days is some(days) {
-    every renamed in result.instruments {
-      every earlier in result.instruments { not splits.is_split(renamed, earlier, days) }
+  claim if succeeds {
+    every renamed in result {
+      every earlier in result { not splits.is_split(renamed, earlier, trading_days) }
     }
   }
 
-  columns = csv.column_names<Listing>()
-  var reader = open(text, columns)
-  if trading_days is not none {
-    optional = csv.column_names<ListedDates>() + csv.column_names<RenamingCells>()
-    refuse_unknown(reader.names, columns + optional)
-  }
+  required = csv.column_names<InstrumentCells>()
+  var reader = open(text, required)
+  optional = csv.column_names<ListedDates>() + csv.column_names<RenamingCells>()
+  refuse_unknown(reader.names, required + optional)
 
-  day_columns = if trading_days is none { find_day_columns(reader.names) } else { [] }
-  dates = trading_days?.dates else day_columns.map(column => column.date)
   has_renamings = csv.column_names<RenamingCells>().any(name => reader.names.has(name))
   var instruments = List<Instrument>(), line_of = Map<Text, Int>()
-  while next_record<Listing>(edit reader) is some(listing) {
-    invariant every instrument in instruments { line_of.has(instrument.name) }
-    invariant every instrument in instruments { instrument.days.size == dates.size }
+  while next_record<InstrumentCells>(edit reader) is some(cells) {
     invariant next_record.calls.size == instruments.size
-    invariant instruments.all_distinct(instrument => instrument.name)
-    invariant if trading_days is some(days) {
-      every instrument in instruments { ledger.is_blank(instrument, days) }
-    }
+    invariant have_own_lines(instruments, line_of)
+    invariant every instrument in instruments { ledger.is_blank(instrument, trading_days) }
 
     line = reader.line
-    name = read_name(listing.instrument, line)
-    if line_of.get(name) is some(earlier) {
-      fail Mistake.in_cell(line, "instrument", "{name} is already on line {earlier}")
-    }
-
-    line_of[name] = line
-    instruments.push(match trading_days {
-      none => read_instrument(name, listing, reader, day_columns)
-      some(days) => {
-        renaming = if has_renamings {
-          read_renaming(decode<RenamingCells>(reader), line)
-        } else {
-          none
-        }
-
-        listed_instrument(name, renaming, listing, decode<ListedDates>(reader), days, line)
-      }
-    })
+    name = read_new_name(cells.instrument, line, edit line_of)
+    renaming = if has_renamings { read_renaming(decode<RenamingCells>(reader), line) } else { none }
+    listed = decode<ListedDates>(reader)
+    instruments.push(instrument_from_listing(name, renaming, cells, listed, trading_days, line))
   }
 
-  if trading_days is some(days) { refuse_split(instruments, days, line_of) }
-  Period { dates, instruments }
+  refuse_split(instruments, trading_days, line_of)
+  instruments
+}
+
+// Whether no two of the instruments have the same name, and `line_of` has each of their names.
+spec fn have_own_lines(instruments: [Instrument], line_of: Map<Text, Int>) -> Bool {
+  instruments.all_distinct(instrument => instrument.name)
+    and every instrument in instruments { line_of.has(instrument.name) }
+}
+
+// Reads a name that no earlier row has, and adds it to `line_of`.
+fn read_new_name(cell: Str, line: Int, edit line_of: Map<Text, Int>) -> Str {
+  name = read_name(cell, line)
+  if line_of.get(name) is some(earlier) {
+    fail Mistake.in_cell(line, "instrument", "{name} is already on line {earlier}")
+  }
+
+  line_of[name] = line
+  name
 }
 
 fn refuse_split(instruments: [Instrument], trading_days: Calendar, line_of: Map<Text, Int>) {
@@ -263,25 +281,25 @@ fn read_renaming(cells: RenamingCells, line: Int) -> Renaming? {
   Renaming { former_name, renamed_on }
 }
 
-// Adds the days in the reader's current row to that row's listing.
-fn read_instrument(
+// Gives the instrument the days in the reader's current row.
+fn instrument_from_date_columns(
   name: Str,
-  listing: Listing,
+  cells: InstrumentCells,
   reader: csv.Reader,
   day_columns: [DayColumn],
 ) -> Instrument {
   claim if every column in day_columns { 0 <= column.at < reader.row.size } {
     succeeds == every column in day_columns {
       read_day(reader.row[column.at].trim()) is some(day)
-        and (day is :not_listed or listing.price is not none)
+        and (day is :not_listed or cells.price is not none)
     }
   }
 
   claim if succeeds {
     result.name == name
-      and result.price == listing.price
-      and result.old_band == listing.old_band
-      and result.old_tick == listing.old_tick
+      and result.price == cells.price
+      and result.old_band == cells.old_band
+      and result.old_tick == cells.old_tick
   }
 
   claim if succeeds {
@@ -296,7 +314,7 @@ fn read_instrument(
       else fail Mistake.in_cell(line, reader.names[column.at], day_rule)
   })
 
-  listing.with_days(name, days, line)
+  cells.with_days(name, days, line)
 }
 
 spec fn was_listed(listed: ListedDates, date: Date) -> Bool {
@@ -304,26 +322,26 @@ spec fn was_listed(listed: ListedDates, date: Date) -> Bool {
     and not (listed.last_day is some(last) and last < date)
 }
 
-// Gives a listing the calendar's days, of which it was listed on those between its two dates.
-fn listed_instrument(
+// Gives the instrument the calendar's days, of which it was listed on those between its two dates.
+fn instrument_from_listing(
   name: Str,
   renaming: Renaming?,
-  listing: Listing,
+  cells: InstrumentCells,
   listed: ListedDates,
   trading_days: Calendar,
   line: Int,
 ) -> Instrument {
   claim fails
     == ((listed.first_day is some(first) and listed.last_day is some(last) and last < first)
-      or (listing.price is none and any date in trading_days.dates { was_listed(listed, date) }))
+      or (cells.price is none and any date in trading_days.dates { was_listed(listed, date) }))
 
   claim if succeeds {
     result.name == name
       and result.renaming == renaming
       and result.first_day == listed.first_day
-      and result.price == listing.price
-      and result.old_band == listing.old_band
-      and result.old_tick == listing.old_tick
+      and result.price == cells.price
+      and result.old_band == cells.old_band
+      and result.old_tick == cells.old_tick
   }
 
   claim if succeeds {
@@ -344,14 +362,14 @@ fn listed_instrument(
   days =
     trading_days.dates.map(date => if listed.includes(date) { Day.no_trading } else { :not_listed })
 
-  Instrument { ..listing.with_days(name, days, line), renaming, first_day: listed.first_day }
+  Instrument { ..cells.with_days(name, days, line), renaming, first_day: listed.first_day }
 }
 
 fn ListedDates.includes(self, date: Date) -> Bool {
   (@first_day else date) <= date <= (@last_day else date)
 }
 
-fn Listing.with_days(self, name: Str, take days: List<Day>, line: Int) -> Instrument {
+fn InstrumentCells.with_days(self, name: Str, take days: List<Day>, line: Int) -> Instrument {
   if @price is none and not days.all(day => day is :not_listed) {
     fail Mistake.in_cell(line, "price", "is empty, but the instrument has days in the period")
   }
@@ -379,7 +397,7 @@ fn find_day_columns(headings: [Text]) -> List<DayColumn> {
     result.size > 0 and every column in result { Date.read(headings[column.at]) == column.date }
   }
 
-  named = csv.column_names<Listing>()
+  named = csv.column_names<InstrumentCells>()
   var day_columns = List<DayColumn>()
   for at, heading in headings {
     if named.has(heading) { continue }

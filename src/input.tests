@@ -62,13 +62,13 @@ const instrument_headings = "instrument,price,old_band,old_tick,2026-10-01,2026-
 
 // Returns what's wrong with an instruments file, or "" if it's accepted.
 fn instruments_mistake(text: Str) -> Text {
-  _ = read_instruments(text) catch e { return e.message }
+  _ = read_date_columns(text) catch e { return e.message }
   ""
 }
 
 test "an empty cell is a day without trading, and n/a is no day" {
   instruments =
-    read_instruments(instrument_headings + " A ,1.5,2,0.01, 7 ,\nB,,,,n/a,N/A\n").instruments
+    read_date_columns(instrument_headings + " A ,1.5,2,0.01, 7 ,\nB,,,,n/a,N/A\n").instruments
   expect instruments == [
     Instrument {
       name: "A",
@@ -88,15 +88,15 @@ test "an empty cell is a day without trading, and n/a is no day" {
 }
 
 test "days may be among the other columns, but not absent" {
-  period = read_instruments("2026-10-01,price,old_tick,old_band,instrument\n3,1,,,A")
-  expect period.instruments[0].days == [:traded(3)]
+  daily = read_date_columns("2026-10-01,price,old_tick,old_band,instrument\n3,1,,,A")
+  expect daily.instruments[0].days == [:traded(3)]
   expect instruments_mistake("instrument,price,old_band,old_tick\n{each("A,1,,", "")}") == no_dates
 }
 
 test "the dates are in the order of their columns, like each instrument's days" {
-  period = read_instruments("2026-10-05,instrument,price,old_band,old_tick,2026-10-01\n5,A,1,,,1")
-  expect period.dates.map(date => "{date}") == ["2026-10-05", "2026-10-01"]
-  expect period.instruments[0].days == [Day.traded(5), :traded(1)]
+  daily = read_date_columns("2026-10-05,instrument,price,old_band,old_tick,2026-10-01\n5,A,1,,,1")
+  expect daily.dates.map(date => "{date}") == ["2026-10-05", "2026-10-01"]
+  expect daily.instruments[0].days == [Day.traded(5), :traded(1)]
 }
 
 test "a heading that's not a date is refused, so that no day is lost or counted twice" {
@@ -133,7 +133,7 @@ test "a bad instrument is named by its line" {
 }
 
 test "a quoted name may have commas and quotes, but no line break" {
-  expect read_instruments(instrument_headings + `"PIPE, 5""",1,,,1,1`).instruments[0].name
+  expect read_date_columns(instrument_headings + `"PIPE, 5""",1,,,1,1`).instruments[0].name
     == `PIPE, 5"`
 
   name = each("A\nB", "A\r\nB", "A\rB", "A\n", "\nA")
@@ -162,16 +162,16 @@ test "wherever two quotes fall, each line is an instrument or the file is refuse
     ("price,instrument,2026-10-01,old_band,old_tick\n", "1,A,,,\n2,B,,,\n3,C,,,\n"),
     ("price,2026-10-01,old_band,old_tick,instrument\n", "1,,,,A\n2,,,,B\n3,,,,C\n"),
   )
-  expect read_instruments(headings + rows).instruments.size == 3
+  expect read_date_columns(headings + rows).instruments.size == 3
   for quoted in with_two_quotes(rows) {
-    period = read_instruments(headings + quoted) catch _ { continue }
-    expect period.instruments.size == quoted.lines().size
+    daily = read_date_columns(headings + quoted) catch _ { continue }
+    expect daily.instruments.size == quoted.lines().size
   }
 }
 
 test "a last day that holds only a quoted line break is empty, and hides no instrument" {
-  period = read_instruments(instrument_headings + "A,1,,,1,\"\n\"\nB,1,,,2,3")
-  expect period.instruments.map(instrument => instrument.days[1]) == [Day.no_trading, :traded(3)]
+  daily = read_date_columns(instrument_headings + "A,1,,,1,\"\n\"\nB,1,,,2,3")
+  expect daily.instruments.map(instrument => instrument.days[1]) == [Day.no_trading, :traded(3)]
 }
 
 test "wherever two quotes fall, each line is a row of the table or the file is refused" {
@@ -199,7 +199,7 @@ fn unseen_chars() -> List<Char> {
 test "what can't be seen around a name doesn't make it another name, or a name at all" {
   for pad in unseen_chars() {
     padded = instrument_headings + "{pad} {pad}É b{pad} {pad},1,,,1,1\n"
-    expect read_instruments(padded).instruments[0].name == "É b"
+    expect read_date_columns(padded).instruments[0].name == "É b"
     expect instruments_mistake(padded + "É b,1,,,1,1")
       == "line 3, column instrument: É b is already on line 2"
     expect instruments_mistake(instrument_headings + "{pad},1,,,1,1")
@@ -209,13 +209,13 @@ test "what can't be seen around a name doesn't make it another name, or a name a
 
 test "what can't be seen around any cell is ignored or refused, and never changes its meaning" {
   cells: List<Text> = ["A", "1.5", "2", "0.01", "", "n/a"]
-  plain = read_instruments(instrument_headings + cells.join(","))
+  plain = read_date_columns(instrument_headings + cells.join(","))
   for pad in unseen_chars() {
     for at, cell in cells {
       var padded = copy cells
       padded[at] = "{pad}{cell}{pad}"
-      period = read_instruments(instrument_headings + padded.join(",")) catch _ { continue }
-      expect period == plain
+      daily = read_date_columns(instrument_headings + padded.join(",")) catch _ { continue }
+      expect daily == plain
     }
   }
 }
@@ -262,8 +262,8 @@ const listed_headings = "instrument,price,old_band,old_tick,first_day,last_day\n
 // Returns an x for each of the four days on which a file's first instrument was listed, and a dash
 // for each other day. If the file is refused, it returns what's wrong.
 fn listed_days(text: Str) -> Text {
-  period = read_instruments(text, four_days()) catch e { return e.message }
-  period.instruments[0].days.map(day => if day is :no_trading { "x" } else { "-" }).join("")
+  instruments = read_listings(text, four_days()) catch e { return e.message }
+  instruments[0].days.map(day => if day is :no_trading { "x" } else { "-" }).join("")
 }
 
 test "an instrument is listed from its first day to its last, which needn't be trading days" {
@@ -314,8 +314,8 @@ const renamed_headings = "instrument,price,old_band,old_tick,former_name,renamed
 
 // Returns the renaming of a file's first instrument, or what's wrong with the file.
 fn renaming_in(text: Str) -> Text {
-  period = read_instruments(text, four_days()) catch e { return e.message }
-  renaming = period.instruments[0].renaming else return "not renamed"
+  instruments = read_listings(text, four_days()) catch e { return e.message }
+  renaming = instruments[0].renaming else return "not renamed"
   "{renaming.former_name} until {renaming.renamed_on}"
 }
 
@@ -365,7 +365,7 @@ test "a renaming's columns are refused without a calendar" {
 // lines that the mistake names, or "" if they're accepted.
 fn lines_at_fault(rows: [Str]) -> Text {
   headings = "instrument,first_day,last_day,former_name,renamed_on,price,old_band,old_tick\n"
-  _ = read_instruments(headings + rows.map(row => "{row},1,,").join("\n"), four_days()) catch e {
+  _ = read_listings(headings + rows.map(row => "{row},1,,").join("\n"), four_days()) catch e {
     return e.message.split_text("line ").list()[1..].map(rest => rest[..1]).join(" ")
   }
 
@@ -400,7 +400,7 @@ const export_headings = "date,instrument,trades\n"
 // Reads the exports as a.csv and b.csv, for A, and for B, which is listed from the third day.
 fn read_exports(texts: [Text]) -> List<Instrument> {
   listings = listed_headings + "A,1,,,,\nB,1,,,2026-10-05,"
-  var entries = Ledger(four_days(), read_instruments(listings, four_days()).instruments)
+  var entries = Ledger(four_days(), read_listings(listings, four_days()))
   for at, text in texts { read_export(text, ["a.csv", "b.csv"], at, edit entries) }
   entries.instruments
 }

@@ -11,7 +11,7 @@ fn new_ledger() -> Ledger {
     OLD,1,,,,2026-10-06
     NEW,1,,,2026-10-05,2026-10-06
     """
-  Ledger(days, input.read_instruments(listings, days).instruments)
+  Ledger(days, input.read_listings(listings, days))
 }
 
 const here = Place { export: 0, line: 2 }
@@ -92,7 +92,7 @@ fn ledger_of(rows: [Str]) -> Ledger {
   days = new_ledger().trading_days
   headings = "instrument,first_day,last_day,former_name,renamed_on,price,old_band,old_tick\n"
   listings = headings + rows.map(row => "{row},1,,").join("\n")
-  Ledger(days, input.read_instruments(listings, days).instruments)
+  Ledger(days, input.read_listings(listings, days))
 }
 
 test "rows count under the former name before the renaming, and under the present one from it" {

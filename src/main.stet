@@ -3,7 +3,7 @@ import cli
 import io
 import system
 import ./conditions { Condition }
-import ./input { Period }
+import ./input { DailyTrades }
 import ./ledger { Ledger }
 import ./ordering { SortKey }
 import ./report
@@ -64,14 +64,14 @@ fn read_with_exports(listings: cli.File, calendar: cli.File, exports: [cli.File]
 
   claim if succeeds {
     (any input.read_calendar returned given { given.dates == result.trading_days.dates })
-      and any input.read_instruments returned listed {
-        ledger.same_listings(listed.instruments, result.instruments)
+      and any input.read_listings returned listed {
+        ledger.same_listings(listed, result.instruments)
       }
   }
 
   trading_days = read_file(calendar, input.read_calendar)
-  period = read_file(listings, text => input.read_instruments(text, trading_days))
-  var entries = Ledger(trading_days, period.instruments)
+  instruments = read_file(listings, text => input.read_listings(text, trading_days))
+  var entries = Ledger(trading_days, instruments)
   spec blank = entries
   file_names = exports.map(file => file.text())
   for at, file in exports {
@@ -116,8 +116,11 @@ fn run(options: Options) {
   claim never uses Stdout except [io.with_stdout]
   claim before io.with_stdout(_) {
     input.read_table returned _
-      and input.read_instruments returned _
-      and (options.calendar is none or read_with_exports returned _)
+      and (if options.calendar is none {
+        input.read_date_columns returned _
+      } else {
+        read_with_exports returned _
+      })
       and not Condition.parse failed _
       and not ordering.parse failed _
   }
@@ -129,7 +132,7 @@ fn run(options: Options) {
 
   claim before report_rows(reviewed, _, _, _) {
     if options.calendar is none {
-      any input.read_instruments returned listed { listed.instruments == reviewed }
+      any input.read_date_columns returned listed { listed.instruments == reviewed }
     } else {
       any read_with_exports returned entries { entries.instruments == reviewed }
     }
@@ -173,17 +176,17 @@ fn run(options: Options) {
 
   ticks = read_file(options.ticks, input.read_table)
   var trades_outside: Text? = none
-  period = match options.calendar {
-    none => read_file(options.instruments, text => input.read_instruments(text))
+  daily = match options.calendar {
+    none => read_file(options.instruments, input.read_date_columns)
     some(calendar) => {
       entries = read_with_exports(options.instruments, calendar, options.exports)
       trades_outside = warnings.of_trades_outside(entries)
-      Period { dates: entries.trading_days.dates, instruments: entries.instruments }
+      DailyTrades { dates: entries.trading_days.dates, instruments: entries.instruments }
     }
   }
 
-  quiet_days = warnings.of_quiet_days(period)
-  rows = report_rows(period.instruments, ticks, wanted, sort_keys)
+  quiet_days = warnings.of_quiet_days(daily)
+  rows = report_rows(daily.instruments, ticks, wanted, sort_keys)
   io.with_stdout(print => print(report.render(rows))) catch e {
     fail Failure { exit_code: 3, message: "the report is incomplete: {e.text()}" }
   }

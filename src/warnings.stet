@@ -1,44 +1,42 @@
 // What may be a slip in the files, but may also be right, and so doesn't stop the review.
 import time { Date }
-import ./input { Period }
+import ./input { DailyTrades }
 import ./ledger { Ledger }
 
 // Whether some instrument was listed on the day at this position, and none had a trade.
-spec fn was_quiet(period: Period, at: Int) -> Bool {
-  (any instrument in period.instruments {
+spec fn was_quiet(daily: DailyTrades, at: Int) -> Bool {
+  (any instrument in daily.instruments {
     instrument.days.get(at) is some(:no_trading | :traded(_))
   })
-    and every instrument in period.instruments {
+    and every instrument in daily.instruments {
       if instrument.days.get(at) is some(:traded(trades)) { trades == 0 }
     }
 }
 
-fn quiet_days(period: Period) -> List<Date> {
+fn quiet_days(daily: DailyTrades) -> List<Date> {
   claim result.is_sorted()
   claim is_permutation(
     result,
-    range_list(0, period.dates.size)
-      .filter(at => was_quiet(period, at))
-      .map(at => period.dates[at]),
+    range_list(0, daily.dates.size).filter(at => was_quiet(daily, at)).map(at => daily.dates[at]),
   )
 
   var quiet = List<Date>()
-  for at, date in period.dates {
-    if period.instruments.any(each_one => each_one.days[at] is :traded(trades) and trades > 0) {
+  for at, date in daily.dates {
+    if daily.instruments.any(each_one => each_one.days[at] is :traded(trades) and trades > 0) {
       continue
     }
 
-    if period.instruments.any(each_one => each_one.days[at] is not :not_listed) { quiet.push(date) }
+    if daily.instruments.any(each_one => each_one.days[at] is not :not_listed) { quiet.push(date) }
   }
 
   quiet.sorted()
 }
 
 // Returns none if there's nothing to warn of.
-pub fn of_quiet_days(period: Period) -> Text? {
-  claim (result is not none) == any at in 0..period.dates.size { was_quiet(period, at) }
+pub fn of_quiet_days(daily: DailyTrades) -> Text? {
+  claim (result is not none) == any at in 0..daily.dates.size { was_quiet(daily, at) }
 
-  dates = quiet_days(period).map(date => "{date}")
+  dates = quiet_days(daily).map(date => "{date}")
   if dates.is_empty() { return none }
   "no instrument had a trade on {dates.join(", ")}. Each such day counts as zero in the averages"
 }
