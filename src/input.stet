@@ -4,13 +4,14 @@
 // mistyped from every average, or pass over an upper limit that the table's author relied on.
 import csv
 import decimal { Unbounded }
+import format
 import time { Date }
 import unicode
 import ./calendar { Calendar }
 import ./ledger { ExportRow, Ledger, Place, Repeat, Stray }
 import ./review { Day, Instrument, Renaming }
 import ./splits
-import ./tick_table { Amount, Band, Flaw, Hundredths, Price, TableRow, Tick, TickTable }
+import ./tick_table { Band, Flaw, Price, TableRow, Tick, TickTable }
 
 // A mistake in a file, in words for the person who has to mend it.
 pub data Mistake { message: Text }
@@ -54,19 +55,14 @@ fn next_record<T: csv.Csv + Owned>(edit reader: csv.Reader) -> T? {
 
 fn decode<T: csv.Csv + Owned>(reader: csv.Reader) -> T {
   reader.decode<T>(cell_rules) catch e {
-    fail Mistake.in_cell(e.line, e.column, decimal_problem(reader, e.column) else "{e.message}")
+    fail Mistake.in_cell(e.line, e.column, decimal_problem<T>(reader, e.column) else "{e.message}")
   }
 }
 
 // The CSV library blames the decimal places for every decimal that it can't read. This returns the
 // reason where it's something else.
-fn decimal_problem(reader: csv.Reader, column: Str) -> Text? {
-  limit = match column {
-    "price" | "old_tick" | "min_price" | "tick" => Unbounded.of(Amount.units(Int.max_value()))
-    "min_trades" => Unbounded.of(Hundredths.units(Int.max_value()))
-    else => return none
-  }
-
+fn decimal_problem<T: csv.Csv>(reader: csv.Reader, column: Str) -> Text? {
+  decimal_type = try decimal_type_of<T>(column)
   cell = (try reader.get(column)).trim().lower_ascii()
   number = try Unbounded.read(cell)
 
@@ -75,12 +71,24 @@ fn decimal_problem(reader: csv.Reader, column: Str) -> Text? {
     return "this exponent isn't accepted, so write the number in plain digits"
   }
 
+  limit = decimal_type.largest
   if number.compare(limit) > 0 { return "is too large: the limit is {limit}" }
-  if number.is_negative {
-    return if column.ends_with("tick") { "must be above 0" } else { "can't be negative" }
-  }
-
+  if number.is_negative { return decimal_type.sign_rule }
   none
+}
+
+// `sign_rule` is the message of the type's `where`. No decimal in these files may be negative.
+data DecimalType { largest: Unbounded, sign_rule: Text }
+
+// Looks up the type of T's field for this column. Returns none unless it's a decimal with a
+// `where`.
+fn decimal_type_of<T: csv.Csv>(column: Str) -> DecimalType? {
+  :record(fields) = format.layout<T, csv.Format>.shape(:rules) else return none
+  field = try fields.first_where(field => field.name == column)
+  :checked(:decimal(places), some(rule)) | :optional(:checked(:decimal(places), some(rule))) =
+    field.shape else return none
+  largest = Unbounded.read("{Int.max_value()}e-{places}") else panic("it's a number")
+  DecimalType { largest, sign_rule: rule.message }
 }
 
 pub fn read_table(text: Str) -> TickTable {

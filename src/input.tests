@@ -132,6 +132,14 @@ test "a bad instrument is named by its line" {
     == "line 2: a row has a different number of cells than the header"
 }
 
+test "a negative number is refused by its own column's rule, however large or precise" {
+  number = each("-1", "-92233720369", "-0.000000001")
+  expect instruments_mistake(instrument_headings + "A,{number},,,1,1")
+    == "line 2, column price: can't be negative"
+  expect instruments_mistake(instrument_headings + "A,1,,{number},1,1")
+    == "line 2, column old_tick: must be above 0"
+}
+
 test "a quoted name may have commas and quotes, but no line break" {
   expect read_date_columns(instrument_headings + `"PIPE, 5""",1,,,1,1`).instruments[0].name
     == `PIPE, 5"`
