@@ -16,11 +16,6 @@ import ./tick_table { Band, Flaw, Price, TableRow, Tick, TickTable }
 // A mistake in a file, in words for the person who has to mend it.
 pub data Mistake { message: Text }
 
-const cell_rules = csv.RecordOptions {
-  trim_cells: true,
-  allow_missing: ["first_day", "last_day", "former_name", "renamed_on"],
-}
-
 fn Mistake.of_syntax(error: csv.ParseError) -> Mistake {
   Mistake { message: "line {error.line}: {error.kind.message()}" }
 }
@@ -53,8 +48,9 @@ fn next_record<T: csv.Csv + Owned>(edit reader: csv.Reader) -> T? {
   decode<T>(reader)
 }
 
-fn decode<T: csv.Csv + Owned>(reader: csv.Reader) -> T {
-  reader.decode<T>(cell_rules) catch e {
+// Reads the current row. A column in `allow_missing` that the file lacks is taken as empty.
+fn decode<T: csv.Csv + Owned>(reader: csv.Reader, allow_missing: [Str] = []) -> T {
+  reader.decode<T>(csv.RecordOptions { trim_cells: true, allow_missing }) catch e {
     fail Mistake.in_cell(e.line, e.column, decimal_problem<T>(reader, e.column) else "{e.message}")
   }
 }
@@ -202,7 +198,9 @@ pub fn read_listings(text: Str, trading_days: Calendar) -> List<Instrument> {
   var reader = open(text, required)
   optional = csv.column_names<ListedDates>() + csv.column_names<RenamingCells>()
   refuse_unknown(reader.names, required + optional)
+  allow_missing = optional.map(name => name[..])
 
+  // Decoding columns that the file lacks would only find no renaming, and would slow every row.
   has_renamings = csv.column_names<RenamingCells>().any(name => reader.names.has(name))
   var instruments = List<Instrument>(), line_of = Map<Text, Int>()
   while next_record<InstrumentCells>(edit reader) is some(cells) {
@@ -212,8 +210,13 @@ pub fn read_listings(text: Str, trading_days: Calendar) -> List<Instrument> {
 
     line = reader.line
     name = read_new_name(cells.instrument, line, edit line_of)
-    renaming = if has_renamings { read_renaming(decode<RenamingCells>(reader), line) } else { none }
-    listed = decode<ListedDates>(reader)
+    renaming = if has_renamings {
+      read_renaming(decode<RenamingCells>(reader, allow_missing), line)
+    } else {
+      none
+    }
+
+    listed = decode<ListedDates>(reader, allow_missing)
     instruments.push(instrument_from_listing(name, renaming, cells, listed, trading_days, line))
   }
 
@@ -426,13 +429,17 @@ fn find_day_columns(headings: [Text]) -> List<DayColumn> {
   day_columns
 }
 
-const day_rule = "must be a number of trades from 0 to 4294967295, n/a or empty"
+const trade_count_rule = "must be a number of trades from 0 to 4294967295"
 
 spec fn is_trade_count(cell: Str) -> Bool {
   cell.size > 0
     and (every byte in cell.bytes { '0' <= byte <= '9' })
     and value_of_digits(cell, 10) <= 4_294_967_295
 }
+
+fn read_trade_count(cell: Str) -> u32? { u32.of(try cell.to_u64()) }
+
+const day_rule = "{trade_count_rule}, n/a or empty"
 
 fn read_day(cell: Str) -> Day? {
   claim never panics
@@ -444,7 +451,7 @@ fn read_day(cell: Str) -> Day? {
 
   if cell.is_empty() { return :no_trading }
   if cell.equals_no_case_ascii("n/a") { return :not_listed }
-  :traded(try u32.of(try cell.to_u64()))
+  :traded(try read_trade_count(cell))
 }
 
 // `trades` is kept as text, so that it's read just as a day's cell is.
@@ -494,8 +501,8 @@ fn read_export_row(cells: ExportCells, line: Int) -> ExportRow {
   }
 
   instrument = read_name(cells.instrument, line)
-  some(:traded(trades)) = read_day(cells.trades.trim())
-    else fail Mistake.in_cell(line, "trades", "must be a number of trades from 0 to 4294967295")
+  trades = read_trade_count(cells.trades.trim())
+    else fail Mistake.in_cell(line, "trades", trade_count_rule)
 
   ExportRow { date: cells.date, instrument, trades }
 }
