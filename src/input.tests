@@ -1,12 +1,7 @@
 import unicode
+import ./samples { listings_of, mistake_in }
 
 const table_headings = "band,min_trades,min_price,tick\n"
-
-// Returns what's wrong with a table, or "" if it's accepted.
-fn table_mistake(text: Str) -> Text {
-  _ = read_table(text) catch e { return e.message }
-  ""
-}
 
 test "a table may come from a spreadsheet, with its columns in any order" {
   ticks =
@@ -18,53 +13,49 @@ test "a table may come from a spreadsheet, with its columns in any order" {
 }
 
 test "a table has just its four columns" {
-  expect table_mistake("") == "there's no column named band"
-  expect table_mistake("band,min_trades,tick\n") == "there's no column named min_price"
-  expect table_mistake("band,min_trades,min_price,max_price,tick\n")
+  expect mistake_in(read_table, "") == "there's no column named band"
+  expect mistake_in(read_table, "band,min_trades,tick\n") == "there's no column named min_price"
+  expect mistake_in(read_table, "band,min_trades,min_price,max_price,tick\n")
     == `the heading "max_price" isn't one of band, min_trades, min_price, tick`
 }
 
 test "a bad cell in a table is named" {
-  expect table_mistake(table_headings + "1,0,0,0") == "line 2, column tick: must be above 0"
-  expect table_mistake(table_headings + "1,0,0,1\n1,0,-5,1")
+  expect mistake_in(read_table, table_headings + "1,0,0,0")
+    == "line 2, column tick: must be above 0"
+  expect mistake_in(read_table, table_headings + "1,0,0,1\n1,0,-5,1")
     == "line 3, column min_price: can't be negative"
-  expect table_mistake(table_headings + "1,0,0,0.000000015")
+  expect mistake_in(read_table, table_headings + "1,0,0,0.000000015")
     == "line 2, column tick: must be a number with at most 8 decimal places"
-  expect table_mistake(table_headings + "1,0,0,0,5")
+  expect mistake_in(read_table, table_headings + "1,0,0,0,5")
     == "line 2: a row has a different number of cells than the header"
 }
 
 test "a table's number that's too large, or has the wrong exponent, is refused for that" {
-  expect table_mistake(table_headings + "1,92233720368547758.08,0,1")
+  expect mistake_in(read_table, table_headings + "1,92233720368547758.08,0,1")
     == "line 2, column min_trades: is too large: the limit is 92233720368547758.07"
-  expect table_mistake(table_headings + "1,0,0,92233720369")
+  expect mistake_in(read_table, table_headings + "1,0,0,92233720369")
     == "line 2, column tick: is too large: the limit is 92233720368.54775807"
-  expect table_mistake(table_headings + "1,0,-92233720369,1")
+  expect mistake_in(read_table, table_headings + "1,0,-92233720369,1")
     == "line 2, column min_price: can't be negative"
-  expect table_mistake(table_headings + "1,0,{each("1e2", "0E+00", "1E-0005")},1")
+  expect mistake_in(read_table, table_headings + "1,0,{each("1e2", "0E+00", "1E-0005")},1")
     == "line 2, column min_price: this exponent isn't accepted, so write the number in plain digits"
-  expect table_mistake(table_headings + "1,0,0,-1") == "line 2, column tick: must be above 0"
-  expect table_mistake(table_headings + "1,0,0,1E-05") == ""
+  expect mistake_in(read_table, table_headings + "1,0,0,-1")
+    == "line 2, column tick: must be above 0"
+  expect mistake_in(read_table, table_headings + "1,0,0,1E-05") == ""
 }
 
 test "each flaw in a table is explained" {
-  expect table_mistake(table_headings) == "the lowest band must have min_trades 0"
-  expect table_mistake(table_headings + "1,0,1,1") == "band 1 needs a row with min_price 0"
-  expect table_mistake(table_headings + "1,0,0,1\n1,5,1,1")
+  expect mistake_in(read_table, table_headings) == "the lowest band must have min_trades 0"
+  expect mistake_in(read_table, table_headings + "1,0,1,1") == "band 1 needs a row with min_price 0"
+  expect mistake_in(read_table, table_headings + "1,0,0,1\n1,5,1,1")
     == "the rows of band 1 don't all have the same min_trades"
-  expect table_mistake(table_headings + "1,0,2.5,1\n1,0,2.50,2")
+  expect mistake_in(read_table, table_headings + "1,0,2.5,1\n1,0,2.50,2")
     == "band 1 has two rows with min_price 2.5"
-  expect table_mistake(table_headings + "2,0,0,1\n1,10,0,1")
+  expect mistake_in(read_table, table_headings + "2,0,0,1\n1,10,0,1")
     == "band 2 must have a higher min_trades than band 1"
 }
 
 const instrument_headings = "instrument,price,old_band,old_tick,2026-10-01,2026-10-02\n"
-
-// Returns what's wrong with an instruments file, or "" if it's accepted.
-fn instruments_mistake(text: Str) -> Text {
-  _ = read_date_columns(text) catch e { return e.message }
-  ""
-}
 
 test "an empty cell is a day without trading, and n/a is no day" {
   instruments =
@@ -90,7 +81,8 @@ test "an empty cell is a day without trading, and n/a is no day" {
 test "days may be among the other columns, but not absent" {
   daily = read_date_columns("2026-10-01,price,old_tick,old_band,instrument\n3,1,,,A")
   expect daily.instruments[0].days == [:traded(3)]
-  expect instruments_mistake("instrument,price,old_band,old_tick\n{each("A,1,,", "")}") == no_dates
+  expect mistake_in(read_date_columns, "instrument,price,old_band,old_tick\n{each("A,1,,", "")}")
+    == no_dates
 }
 
 test "the dates are in the order of their columns, like each instrument's days" {
@@ -104,39 +96,41 @@ test "a heading that's not a date is refused, so that no day is lost or counted 
   headings = "instrument,price,old_band,old_tick,{heading}"
   problem = "the heading \"{heading}\" isn't a date such as 2026-10-01, or one of "
     + "instrument, price, old_band, old_tick"
-  expect instruments_mistake("{headings},2026-10-02\n") == problem
-  expect instruments_mistake("{headings}\n") == "{problem}, and {no_dates}"
+  expect mistake_in(read_date_columns, "{headings},2026-10-02\n") == problem
+  expect mistake_in(read_date_columns, "{headings}\n") == "{problem}, and {no_dates}"
 }
 
 test "a day can't have two columns" {
-  expect instruments_mistake("instrument,price,old_band,old_tick,2026-10-01, 2026-10-01\n")
-    == "line 1: two columns have the same name"
+  expect mistake_in(
+    read_date_columns,
+    "instrument,price,old_band,old_tick,2026-10-01, 2026-10-01\n",
+  ) == "line 1: two columns have the same name"
 }
 
 test "a day's trades are a whole number" {
   cell = each("-1", "+1", "1e2", "na", "1.5", "none", "-", "4294967296", "99999999999999999999999")
-  expect instruments_mistake(instrument_headings + "A,1,,,4294967295,{cell}")
+  expect mistake_in(read_date_columns, instrument_headings + "A,1,,,4294967295,{cell}")
     == "line 2, column 2026-10-02: must be a number of trades from 0 to 4294967295, n/a or empty"
 }
 
 test "a bad instrument is named by its line" {
-  expect instruments_mistake(instrument_headings + " ,1,,,1,1")
+  expect mistake_in(read_date_columns, instrument_headings + " ,1,,,1,1")
     == "line 2, column instrument: is empty"
-  expect instruments_mistake(instrument_headings + "A,1,,,1,1\n\nA ,2,,,1,1")
+  expect mistake_in(read_date_columns, instrument_headings + "A,1,,,1,1\n\nA ,2,,,1,1")
     == "line 4, column instrument: A is already on line 2"
-  expect instruments_mistake(instrument_headings + "A,-1,,,1,1")
+  expect mistake_in(read_date_columns, instrument_headings + "A,-1,,,1,1")
     == "line 2, column price: can't be negative"
-  expect instruments_mistake(instrument_headings + "A,,,,n/a,")
+  expect mistake_in(read_date_columns, instrument_headings + "A,,,,n/a,")
     == "line 2, column price: is empty, but the instrument has days in the period"
-  expect instruments_mistake(instrument_headings + "A,1,,,1")
+  expect mistake_in(read_date_columns, instrument_headings + "A,1,,,1")
     == "line 2: a row has a different number of cells than the header"
 }
 
 test "a negative number is refused by its own column's rule, however large or precise" {
   number = each("-1", "-92233720369", "-0.000000001")
-  expect instruments_mistake(instrument_headings + "A,{number},,,1,1")
+  expect mistake_in(read_date_columns, instrument_headings + "A,{number},,,1,1")
     == "line 2, column price: can't be negative"
-  expect instruments_mistake(instrument_headings + "A,1,,{number},1,1")
+  expect mistake_in(read_date_columns, instrument_headings + "A,1,,{number},1,1")
     == "line 2, column old_tick: must be above 0"
 }
 
@@ -145,7 +139,7 @@ test "a quoted name may have commas and quotes, but no line break" {
     == `PIPE, 5"`
 
   name = each("A\nB", "A\r\nB", "A\rB", "A\n", "\nA")
-  expect instruments_mistake(instrument_headings + "\"{name}\",1,,,1,1")
+  expect mistake_in(read_date_columns, instrument_headings + "\"{name}\",1,,,1,1")
     == "line 2, column instrument: has a line break, perhaps from a stray quote"
 }
 
@@ -208,9 +202,9 @@ test "what can't be seen around a name doesn't make it another name, or a name a
   for pad in unseen_chars() {
     padded = instrument_headings + "{pad} {pad}É b{pad} {pad},1,,,1,1\n"
     expect read_date_columns(padded).instruments[0].name == "É b"
-    expect instruments_mistake(padded + "É b,1,,,1,1")
+    expect mistake_in(read_date_columns, padded + "É b,1,,,1,1")
       == "line 3, column instrument: É b is already on line 2"
-    expect instruments_mistake(instrument_headings + "{pad},1,,,1,1")
+    expect mistake_in(read_date_columns, instrument_headings + "{pad},1,,,1,1")
       == "line 2, column instrument: is empty"
   }
 }
@@ -228,12 +222,6 @@ test "what can't be seen around any cell is ignored or refused, and never change
   }
 }
 
-// Returns what's wrong with a calendar, or "" if it's accepted.
-fn calendar_mistake(text: Str) -> Text {
-  _ = read_calendar(text) catch e { return e.message }
-  ""
-}
-
 test "a calendar's dates may be in any order" {
   days = read_calendar("\u{feff} Date \r\n2026-11-01\r\n\r\n 2027-01-01\t\r\n\"2026-10-31\"")
   expect days.dates.map(date => "{date}") == ["2026-10-31", "2026-11-01", "2027-01-01"]
@@ -241,11 +229,11 @@ test "a calendar's dates may be in any order" {
 }
 
 test "a calendar has one column, and at least one date, but none twice" {
-  expect calendar_mistake("") == "there's no column named date"
-  expect calendar_mistake("2026-10-01\n") == "there's no column named date"
-  expect calendar_mistake("date,open\n") == `the heading "open" isn't one of date`
-  expect calendar_mistake("date\n") == "the calendar has no dates"
-  expect calendar_mistake("date\n2026-10-01\n2026-10-02\n 2026-10-01\n")
+  expect mistake_in(read_calendar, "") == "there's no column named date"
+  expect mistake_in(read_calendar, "2026-10-01\n") == "there's no column named date"
+  expect mistake_in(read_calendar, "date,open\n") == `the heading "open" isn't one of date`
+  expect mistake_in(read_calendar, "date\n") == "the calendar has no dates"
+  expect mistake_in(read_calendar, "date\n2026-10-01\n2026-10-02\n 2026-10-01\n")
     == "line 4, column date: 2026-10-01 is already on line 2"
 }
 
@@ -257,7 +245,8 @@ const date_rule = "must be a date, such as 2026-01-02"
 
 test "a calendar's cell is a real date" {
   cell = each(bad_dates + [" ", `""`, "2026-10-02\u{a0}"])
-  expect calendar_mistake("date\n2026-10-01\n{cell}\n") == "line 3, column date: {date_rule}"
+  expect mistake_in(read_calendar, "date\n2026-10-01\n{cell}\n")
+    == "line 3, column date: {date_rule}"
 }
 
 // These are a Thursday, a Friday, a Monday and a Tuesday.
@@ -308,7 +297,7 @@ test "date columns are refused with a calendar, and listing dates without one" {
   expect listed_days(instrument_headings)
     == `the heading "2026-10-01" isn't one of `
       + "instrument, price, old_band, old_tick, first_day, last_day, former_name, renamed_on"
-  expect instruments_mistake(listed_headings)
+  expect mistake_in(read_date_columns, listed_headings)
     == `the heading "first_day" isn't a date such as 2026-10-01, or one of `
       + "instrument, price, old_band, old_tick, and {no_dates}"
 }
@@ -364,43 +353,45 @@ test "an absent column of a renaming counts as empty" {
 
 test "a renaming's columns are refused without a calendar" {
   heading = each("former_name", "renamed_on")
-  expect instruments_mistake("instrument,price,old_band,old_tick,{heading}\n")
+  expect mistake_in(read_date_columns, "instrument,price,old_band,old_tick,{heading}\n")
     == "the heading \"{heading}\" isn't a date such as 2026-10-01, or one of "
       + "instrument, price, old_band, old_tick, and {no_dates}"
 }
 
-// Each of `rows` has an instrument, first_day, last_day, former_name and renamed_on. Returns the
-// lines that the mistake names, or "" if they're accepted.
-fn lines_at_fault(rows: [Str]) -> Text {
-  headings = "instrument,first_day,last_day,former_name,renamed_on,price,old_band,old_tick\n"
-  _ = read_listings(headings + rows.map(row => "{row},1,,").join("\n"), four_days()) catch e {
-    return e.message.split_text("line ").list()[1..].map(rest => rest[..1]).join(" ")
-  }
+const digits = ascii_set("0123456789")
 
-  ""
+// Returns the lines that the mistake in `listings_of(rows)` names, or [] if they're accepted.
+fn lines_at_fault(rows: [Str]) -> List<Int> {
+  mistake = mistake_in(text => read_listings(text, four_days()), listings_of(rows))
+  mistake.split_text("line ").list()[1..].map(rest => {
+    rest[..rest.skip(0, digits)].to_int() else panic("a line has a number")
+  })
 }
 
 test "a row that starts at its renaming is refused if another had its former name before that" {
   renamed = "NOW,{each("2026-10-02", "2026-10-05", "9999-12-31")},,WAS,2026-10-02"
   earlier = each("WAS,,2026-10-01,,", "WAS,,,,", "B,,,WAS,2026-10-02", "WAS,,,B,2026-10-01")
-  expect lines_at_fault([earlier, renamed]) == "3 2"
-  expect lines_at_fault([renamed, earlier]) == "2 3"
+  expect lines_at_fault([earlier, renamed]) == [3, 2]
+  expect lines_at_fault([renamed, earlier]) == [2, 3]
 }
 
 test "a row that starts before its renaming, or keeps its name, may share its former name" {
-  expect lines_at_fault(["WAS,,,,", "NOW,{each("", "2026-10-04")},,WAS,2026-10-05"]) == ""
-  expect lines_at_fault(["B,,,A,2026-10-05", "A,2026-10-05,,A,2026-10-05"]) == ""
+  expect lines_at_fault(["WAS,,,,", "NOW,{each("", "2026-10-04")},,WAS,2026-10-05"]) == []
+  expect lines_at_fault(["B,,,A,2026-10-05", "A,2026-10-05,,A,2026-10-05"]) == []
 }
 
 test "only a trading day under the former name, before the renaming, makes one instrument two" {
   other = each("WAS,2026-10-03,,,", "WAS,,2026-09-30,,", "WAS,,,B,2026-10-03", "B,,,WAS,2026-10-01")
-  expect lines_at_fault([other, "NOW,2026-10-05,,WAS,2026-10-05"]) == ""
+  expect lines_at_fault([other, "NOW,2026-10-05,,WAS,2026-10-05"]) == []
 }
 
 test "the first instrument that's listed as two is reported, once the rows are otherwise sound" {
   rows: List<Str> = ["A,,,,", "B,,,,", "C,2026-10-05,,B,2026-10-05", "D,2026-10-02,,A,2026-10-02"]
-  expect lines_at_fault(rows) == "4 3"
-  expect lines_at_fault(rows + ["E,soon,,,"]) == "6"
+  expect lines_at_fault(rows) == [4, 3]
+  expect lines_at_fault(rows + ["E,soon,,,"]) == [6]
+
+  others: List<Str> = ["S,,,,", "T,,,,", "U,,,,", "V,,,,", "W,,,,", "X,,,,", "Y,,,,"]
+  expect lines_at_fault(others + rows) == [11, 10]
 }
 
 const export_headings = "date,instrument,trades\n"
@@ -413,12 +404,6 @@ fn read_exports(texts: [Text]) -> List<Instrument> {
   entries.instruments
 }
 
-// Returns what's wrong with some exports, or "" if they're accepted.
-fn exports_mistake(texts: [Text]) -> Text {
-  _ = read_exports(texts) catch e { return e.message }
-  ""
-}
-
 test "exports are read as one, each with its columns in any order" {
   instruments = read_exports([
     "\u{feff}Trades, Instrument ,DATE\r\n 4294967295 ,\u{a0}B ,\t2026-10-06\r\n\r\n07,A,2026-10-02",
@@ -429,28 +414,28 @@ test "exports are read as one, each with its columns in any order" {
 }
 
 test "an export has just its three columns, and may have no rows" {
-  expect exports_mistake([export_headings]) == ""
-  expect exports_mistake([""]) == "there's no column named date"
-  expect exports_mistake(["date,instrument\n"]) == "there's no column named trades"
-  expect exports_mistake(["date,instrument,trades,venue\n"])
+  expect mistake_in(read_exports, [export_headings]) == ""
+  expect mistake_in(read_exports, [""]) == "there's no column named date"
+  expect mistake_in(read_exports, ["date,instrument\n"]) == "there's no column named trades"
+  expect mistake_in(read_exports, ["date,instrument,trades,venue\n"])
     == `the heading "venue" isn't one of date, instrument, trades`
-  expect exports_mistake(["date,instrument,trades,Trades\n"])
+  expect mistake_in(read_exports, ["date,instrument,trades,Trades\n"])
     == "line 1: two columns have the same name"
 }
 
 test "an export's trades are a whole number, even in a row that would be passed over" {
   start = each("2026-10-01,A", "2020-01-01,A", "2026-10-03,GONE")
   cell = each("", " ", "n/a", "-0", "+1", "1e2", "1.0", "4294967296", "1\u{a0}")
-  expect exports_mistake([export_headings + "{start},{cell}"])
+  expect mistake_in(read_exports, [export_headings + "{start},{cell}"])
     == "line 2, column trades: must be a number of trades from 0 to 4294967295"
 }
 
 test "an export's dates and names are well formed, even in a row that would be passed over" {
-  expect exports_mistake([export_headings + "{each(bad_dates + [""])},A,0"])
+  expect mistake_in(read_exports, [export_headings + "{each(bad_dates + [""])},A,0"])
     == "line 2, column date: {date_rule}"
-  expect exports_mistake([export_headings + "2020-01-01,\u{a0},0"])
+  expect mistake_in(read_exports, [export_headings + "2020-01-01,\u{a0},0"])
     == "line 2, column instrument: is empty"
-  expect exports_mistake([export_headings + "2020-01-01,A"])
+  expect mistake_in(read_exports, [export_headings + "2020-01-01,A"])
     == "line 2: a row has a different number of cells than the header"
 }
 
@@ -462,27 +447,28 @@ test "wherever two quotes fall, no trades are hidden in a row that's passed over
 }
 
 test "a stray row is named by its instrument and date, and what's wrong with it" {
-  expect exports_mistake([export_headings + "2026-10-01,a,1"])
+  expect mistake_in(read_exports, [export_headings + "2026-10-01,a,1"])
     == "line 2: a has trades on 2026-10-01, but it isn't among the instruments"
-  expect exports_mistake([export_headings + "2026-10-03,A,1"])
+  expect mistake_in(read_exports, [export_headings + "2026-10-03,A,1"])
     == "line 2: A has trades on 2026-10-03, but that date isn't in the calendar"
-  expect exports_mistake([export_headings + "2026-10-02,B,1"])
+  expect mistake_in(read_exports, [export_headings + "2026-10-02,B,1"])
     == "line 2: B has trades on 2026-10-02, but it wasn't listed that day"
 }
 
 test "a repeated row says where the earlier one is" {
   once = export_headings + "2026-10-01,A,1\n"
   other = export_headings + "2026-10-02,A,1\n\n"
-  expect exports_mistake([once, other + "2026-10-01,A\u{200b},1"])
+  expect mistake_in(read_exports, [once, other + "2026-10-01,A\u{200b},1"])
     == "line 4: A already has a row for 2026-10-01, on line 2 of a.csv"
-  expect exports_mistake([once, other + "2026-10-02,A,0"])
+  expect mistake_in(read_exports, [once, other + "2026-10-02,A,0"])
     == "line 4: A already has a row for 2026-10-02, on line 2 of b.csv"
 }
 
 test "an export's first mistake is the one that's reported" {
   stray = "2026-10-03,A,1\n"
   malformed = each("2026-10-01,A,x\n", "2026-10-01,\"A,1\n")
-  expect exports_mistake([export_headings + stray + malformed]).starts_with("line 2: A has trades")
-  expect exports_mistake([export_headings + malformed + stray])
-    == exports_mistake([export_headings + malformed])
+  expect mistake_in(read_exports, [export_headings + stray + malformed])
+    .starts_with("line 2: A has trades")
+  expect mistake_in(read_exports, [export_headings + malformed + stray])
+    == mistake_in(read_exports, [export_headings + malformed])
 }

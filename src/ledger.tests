@@ -1,5 +1,6 @@
 import ./input
 import ./review { Day }
+import ./samples { listings_of }
 
 fn october(day: Int) -> Date { Date.of(2026, 10, day) else panic("it's a date") }
 
@@ -90,9 +91,7 @@ test "a day is missing until a row remains for it, unless nothing was listed" {
 // Each of `rows` has an instrument, first_day, last_day, former_name and renamed_on.
 fn ledger_of(rows: [Str]) -> Ledger {
   days = new_ledger().trading_days
-  headings = "instrument,first_day,last_day,former_name,renamed_on,price,old_band,old_tick\n"
-  listings = headings + rows.map(row => "{row},1,,").join("\n")
-  Ledger(days, input.read_listings(listings, days))
+  Ledger(days, input.read_listings(listings_of(rows), days))
 }
 
 test "rows count under the former name before the renaming, and under the present one from it" {
