@@ -1,134 +1,15 @@
-// Reads the CSV files: the tick table, the calendar, the instruments and the exports.
-//
-// They all refuse a column that they don't know. Ignoring one would drop a day whose heading is
-// mistyped from every average, or pass over an upper limit that the table's author relied on.
+// Reads the instruments and the exports.
 import csv
-import decimal { Unbounded }
-import format
 import time { Date }
-import unicode
 import ./calendar { Calendar }
+import ./input/cells {
+  is_trade_count, read_name, read_name_or_empty, read_trade_count, trade_count_rule,
+}
+import ./input/csv_file { Mistake, decode, next_record, open, refuse_unknown }
 import ./ledger { ExportRow, Ledger, Place, Repeat, Stray }
 import ./review { Day, Instrument, Renaming }
 import ./splits
-import ./tick_table { Band, Flaw, Price, TableRow, Tick, TickTable }
-
-// A mistake in a file, in words for the person who has to mend it.
-pub data Mistake { message: Text }
-
-fn Mistake.of_syntax(error: csv.ParseError) -> Mistake {
-  Mistake { message: "line {error.line}: {error.kind.message()}" }
-}
-
-fn Mistake.in_cell(line: Int, column: Str, problem: Str) -> Mistake {
-  Mistake { message: "line {line}, column {column}: {problem}" }
-}
-
-// Reads the headings, which have to include each of `required`.
-fn open(text: Str, required: [Text]) -> csv.Reader {
-  var reader = csv.named_reader(text, ',') catch e { fail Mistake.of_syntax(e) }
-  reader.rename_columns(name => name.trim().lower_ascii()) catch e { fail Mistake.of_syntax(e) }
-  if required.first_where(name => not reader.names.has(name)) is some(missing) {
-    fail Mistake { message: "there's no column named {missing}" }
-  }
-
-  reader
-}
-
-fn refuse_unknown(headings: [Text], known: [Text]) {
-  if headings.first_where(name => not known.has(name)) is some(unknown) {
-    fail Mistake { message: "the heading \"{unknown}\" isn't one of {known.join(", ")}" }
-  }
-}
-
-// Returns none after the last row.
-fn next_record<T: csv.Csv + Owned>(edit reader: csv.Reader) -> T? {
-  has_row = reader.next() catch e { fail Mistake.of_syntax(e) }
-  if not has_row { return none }
-  decode<T>(reader)
-}
-
-// Reads the current row. A column in `allow_missing` that the file lacks is taken as empty.
-fn decode<T: csv.Csv + Owned>(reader: csv.Reader, allow_missing: [Str] = []) -> T {
-  reader.decode<T>(csv.RecordOptions { trim_cells: true, allow_missing }) catch e {
-    fail Mistake.in_cell(e.line, e.column, decimal_problem<T>(reader, e.column) else "{e.message}")
-  }
-}
-
-// The CSV library blames the decimal places for every decimal that it can't read. This returns the
-// reason where it's something else.
-fn decimal_problem<T: csv.Csv>(reader: csv.Reader, column: Str) -> Text? {
-  decimal_type = try decimal_type_of<T>(column)
-  cell = (try reader.get(column)).trim().lower_ascii()
-  number = try Unbounded.read(cell)
-
-  // The library accepts only a minus sign and up to three digits, as in 1E-05.
-  if cell.cut('e').1 is some(exponent) and not (exponent.starts_with("-") and exponent.size <= 4) {
-    return "this exponent isn't accepted, so write the number in plain digits"
-  }
-
-  limit = decimal_type.largest
-  if number.compare(limit) > 0 { return "is too large: the limit is {limit}" }
-  if number.is_negative { return decimal_type.sign_rule }
-  none
-}
-
-// `sign_rule` is the message of the type's `where`. No decimal in these files may be negative.
-data DecimalType { largest: Unbounded, sign_rule: Text }
-
-// Looks up the type of T's field for this column. Returns none unless it's a decimal with a
-// `where`.
-fn decimal_type_of<T: csv.Csv>(column: Str) -> DecimalType? {
-  :record(fields) = format.layout<T, csv.Format>.shape(:rules) else return none
-  field = try fields.first_where(field => field.name == column)
-  :checked(:decimal(places), some(rule)) | :optional(:checked(:decimal(places), some(rule))) =
-    field.shape else return none
-  largest = Unbounded.read("{Int.max_value()}e-{places}") else panic("it's a number")
-  DecimalType { largest, sign_rule: rule.message }
-}
-
-pub fn read_table(text: Str) -> TickTable {
-  columns = csv.column_names<TableRow>()
-  var reader = open(text, columns)
-  refuse_unknown(reader.names, columns)
-
-  var rows = List<TableRow>()
-  while next_record<TableRow>(edit reader) is some(row) { rows.push(row) }
-  TickTable(rows) catch flaw { fail Mistake { message: describe(flaw) } }
-}
-
-fn describe(flaw: Flaw) -> Text {
-  match flaw {
-    :two_thresholds(band) => "the rows of band {band} don't all have the same min_trades"
-    :bands_out_of_order(lower, higher) =>
-      "band {higher} must have a higher min_trades than band {lower}"
-    :repeated_range(band, price) =>
-      "band {band} has two rows with min_price {price.text().without_trailing_zeros()}"
-    :no_band_from_zero => "the lowest band must have min_trades 0"
-    :no_range_from_zero(band) => "band {band} needs a row with min_price 0"
-  }
-}
-
-data CalendarRow { date: Date }
-
-CalendarRow is csv.Csv
-
-pub fn read_calendar(text: Str) -> Calendar {
-  columns = csv.column_names<CalendarRow>()
-  var reader = open(text, columns)
-  refuse_unknown(reader.names, columns)
-
-  var line_of = Map<Date, Int>()
-  while next_record<CalendarRow>(edit reader) is some(row) {
-    if line_of.get(row.date) is some(earlier) {
-      fail Mistake.in_cell(reader.line, "date", "{row.date} is already on line {earlier}")
-    }
-
-    line_of[row.date] = reader.line
-  }
-
-  Calendar.of(line_of) else fail Mistake { message: "the calendar has no dates" }
-}
+import ./tick_table { Band, Price, Tick }
 
 // The columns that both forms of the instruments file have.
 data InstrumentCells { instrument: Text, price: Price?, old_band: Band?, old_tick: Tick? }
@@ -252,22 +133,6 @@ fn refuse_split(instruments: [Instrument], trading_days: Calendar, line_of: Map<
       + "{split.former_name} before that. If they're one instrument, give it one row, with its "
       + "original first_day",
   }
-}
-
-fn read_name(cell: Str, line: Int) -> Str {
-  name = read_name_or_empty(cell, line, "instrument")
-  if name.is_empty() { fail Mistake.in_cell(line, "instrument", "is empty") }
-  name
-}
-
-fn read_name_or_empty(cell: Str, line: Int, column: Str) -> Str {
-  // Two stray quotes make one cell of all the rows between them, and that would pass for a name.
-  if cell.has('\n') or cell.has('\r') {
-    fail Mistake.in_cell(line, column, "has a line break, perhaps from a stray quote")
-  }
-
-  // A pasted name may bring a no-break space or a zero-width character, which nobody can see.
-  unicode.trim_where(cell, char => char.is_space() or unicode.is_default_ignorable(char))
 }
 
 // Returns none if both cells are empty.
@@ -428,16 +293,6 @@ fn find_day_columns(headings: [Text]) -> List<DayColumn> {
   if day_columns.is_empty() { fail Mistake { message: no_dates } }
   day_columns
 }
-
-const trade_count_rule = "must be a number of trades from 0 to 4294967295"
-
-spec fn is_trade_count(cell: Str) -> Bool {
-  cell.size > 0
-    and (every byte in cell.bytes { '0' <= byte <= '9' })
-    and value_of_digits(cell, 10) <= 4_294_967_295
-}
-
-fn read_trade_count(cell: Str) -> u32? { u32.of(try cell.to_u64()) }
 
 const day_rule = "{trade_count_rule}, n/a or empty"
 

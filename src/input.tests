@@ -1,59 +1,6 @@
 import unicode
-import ./samples { listings_of, mistake_in }
-
-const table_headings = "band,min_trades,min_price,tick\n"
-
-test "a table may come from a spreadsheet, with its columns in any order" {
-  ticks =
-    read_table("\u{feff}Tick, Band ,min_price,min_trades\r\n0.5,1,0,0\r\n\r\n\"0.1\", 2,0,9.5")
-  expect ticks.rows == [
-    TableRow { band: 1, min_trades: 0, min_price: 0, tick: 0.5 },
-    TableRow { band: 2, min_trades: 9.5, min_price: 0, tick: 0.1 },
-  ]
-}
-
-test "a table has just its four columns" {
-  expect mistake_in(read_table, "") == "there's no column named band"
-  expect mistake_in(read_table, "band,min_trades,tick\n") == "there's no column named min_price"
-  expect mistake_in(read_table, "band,min_trades,min_price,max_price,tick\n")
-    == `the heading "max_price" isn't one of band, min_trades, min_price, tick`
-}
-
-test "a bad cell in a table is named" {
-  expect mistake_in(read_table, table_headings + "1,0,0,0")
-    == "line 2, column tick: must be above 0"
-  expect mistake_in(read_table, table_headings + "1,0,0,1\n1,0,-5,1")
-    == "line 3, column min_price: can't be negative"
-  expect mistake_in(read_table, table_headings + "1,0,0,0.000000015")
-    == "line 2, column tick: must be a number with at most 8 decimal places"
-  expect mistake_in(read_table, table_headings + "1,0,0,0,5")
-    == "line 2: a row has a different number of cells than the header"
-}
-
-test "a table's number that's too large, or has the wrong exponent, is refused for that" {
-  expect mistake_in(read_table, table_headings + "1,92233720368547758.08,0,1")
-    == "line 2, column min_trades: is too large: the limit is 92233720368547758.07"
-  expect mistake_in(read_table, table_headings + "1,0,0,92233720369")
-    == "line 2, column tick: is too large: the limit is 92233720368.54775807"
-  expect mistake_in(read_table, table_headings + "1,0,-92233720369,1")
-    == "line 2, column min_price: can't be negative"
-  expect mistake_in(read_table, table_headings + "1,0,{each("1e2", "0E+00", "1E-0005")},1")
-    == "line 2, column min_price: this exponent isn't accepted, so write the number in plain digits"
-  expect mistake_in(read_table, table_headings + "1,0,0,-1")
-    == "line 2, column tick: must be above 0"
-  expect mistake_in(read_table, table_headings + "1,0,0,1E-05") == ""
-}
-
-test "each flaw in a table is explained" {
-  expect mistake_in(read_table, table_headings) == "the lowest band must have min_trades 0"
-  expect mistake_in(read_table, table_headings + "1,0,1,1") == "band 1 needs a row with min_price 0"
-  expect mistake_in(read_table, table_headings + "1,0,0,1\n1,5,1,1")
-    == "the rows of band 1 don't all have the same min_trades"
-  expect mistake_in(read_table, table_headings + "1,0,2.5,1\n1,0,2.50,2")
-    == "band 1 has two rows with min_price 2.5"
-  expect mistake_in(read_table, table_headings + "2,0,0,1\n1,10,0,1")
-    == "band 2 must have a higher min_trades than band 1"
-}
+import ./input/calendar_file { read_calendar }
+import ./samples { bad_dates, date_rule, listings_of, mistake_in, with_two_quotes }
 
 const instrument_headings = "instrument,price,old_band,old_tick,2026-10-01,2026-10-02\n"
 
@@ -143,21 +90,6 @@ test "a quoted name may have commas and quotes, but no line break" {
     == "line 2, column instrument: has a line break, perhaps from a stray quote"
 }
 
-// Returns each text that typing one quote can make, before a character or over it.
-fn with_a_quote(text: Str) -> List<Text> {
-  var texts: List<Text> = ["{text}\""]
-  for at in 0..text.size {
-    texts.push("{text[..at]}\"{text[at..]}")
-    texts.push("{text[..at]}\"{text[at + 1..]}")
-  }
-
-  texts
-}
-
-fn with_two_quotes(text: Str) -> List<Text> {
-  with_a_quote(text).flat_map(quoted => with_a_quote(quoted))
-}
-
 test "wherever two quotes fall, each line is an instrument or the file is refused" {
   (headings, rows) = each(
     ("instrument,price,2026-10-01,old_band,old_tick\n", "A,1,,,\nB,2,,,\nC,3,,,\n"),
@@ -174,13 +106,6 @@ test "wherever two quotes fall, each line is an instrument or the file is refuse
 test "a last day that holds only a quoted line break is empty, and hides no instrument" {
   daily = read_date_columns(instrument_headings + "A,1,,,1,\"\n\"\nB,1,,,2,3")
   expect daily.instruments.map(instrument => instrument.days[1]) == [Day.no_trading, :traded(3)]
-}
-
-test "wherever two quotes fall, each line is a row of the table or the file is refused" {
-  for quoted in with_two_quotes("1,0,0,1\n1,0,5,2\n1,0,9,3\n") {
-    ticks = read_table(table_headings + quoted) catch _ { continue }
-    expect ticks.rows.size == quoted.lines().size
-  }
 }
 
 // Returns the characters that leave no mark on a page, apart from those that end a line of CSV.
@@ -220,33 +145,6 @@ test "what can't be seen around any cell is ignored or refused, and never change
       expect daily == plain
     }
   }
-}
-
-test "a calendar's dates may be in any order" {
-  days = read_calendar("\u{feff} Date \r\n2026-11-01\r\n\r\n 2027-01-01\t\r\n\"2026-10-31\"")
-  expect days.dates.map(date => "{date}") == ["2026-10-31", "2026-11-01", "2027-01-01"]
-  expect days.dates.map(date => days.line(date)) == [5, 2, 4]
-}
-
-test "a calendar has one column, and at least one date, but none twice" {
-  expect mistake_in(read_calendar, "") == "there's no column named date"
-  expect mistake_in(read_calendar, "2026-10-01\n") == "there's no column named date"
-  expect mistake_in(read_calendar, "date,open\n") == `the heading "open" isn't one of date`
-  expect mistake_in(read_calendar, "date\n") == "the calendar has no dates"
-  expect mistake_in(read_calendar, "date\n2026-10-01\n2026-10-02\n 2026-10-01\n")
-    == "line 4, column date: 2026-10-01 is already on line 2"
-}
-
-const bad_dates: List<Text> = [
-  "2026-02-29", "2026-10-1", "20261001", "20000", "1/10/2026", "2026-10-01T09:00", "n/a",
-]
-
-const date_rule = "must be a date, such as 2026-01-02"
-
-test "a calendar's cell is a real date" {
-  cell = each(bad_dates + [" ", `""`, "2026-10-02\u{a0}"])
-  expect mistake_in(read_calendar, "date\n2026-10-01\n{cell}\n")
-    == "line 3, column date: {date_rule}"
 }
 
 // These are a Thursday, a Friday, a Monday and a Tuesday.

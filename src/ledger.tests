@@ -1,4 +1,5 @@
 import ./input
+import ./input/calendar_file { read_calendar }
 import ./review { Day }
 import ./samples { listings_of }
 
@@ -6,7 +7,7 @@ fn october(day: Int) -> Date { Date.of(2026, 10, day) else panic("it's a date") 
 
 // The trading days are the 2nd, 5th, 6th and 7th. Nothing is listed on the last of them.
 fn new_ledger() -> Ledger {
-  days = input.read_calendar("date\n2026-10-02\n2026-10-05\n2026-10-06\n2026-10-07")
+  days = read_calendar("date\n2026-10-02\n2026-10-05\n2026-10-06\n2026-10-07")
   listings = """
     instrument,price,old_band,old_tick,first_day,last_day
     OLD,1,,,,2026-10-06

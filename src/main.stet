@@ -4,6 +4,9 @@ import io
 import system
 import ./conditions { Condition }
 import ./input { DailyTrades }
+import ./input/calendar_file { read_calendar }
+import ./input/csv_file { Mistake }
+import ./input/table_file { read_table }
 import ./ledger { Ledger }
 import ./ordering { SortKey }
 import ./report
@@ -41,11 +44,11 @@ Options is cli.Cli {
 
 data Failure { exit_code: u8, message: Text }
 
-fn Failure.in_file(file: cli.File, mistake: input.Mistake) -> Failure {
+fn Failure.in_file(file: cli.File, mistake: Mistake) -> Failure {
   Failure { exit_code: 1, message: "{file.text()}: {mistake.message}" }
 }
 
-inline fn read_file<T: Owned>(file: cli.File, parse: fn(Str) -> T fails input.Mistake) -> T {
+inline fn read_file<T: Owned>(file: cli.File, parse: fn(Str) -> T fails Mistake) -> T {
   text = io.read_text(file.path()) catch e {
     fail Failure { exit_code: 2, message: "{e.unquoted()}" }
   }
@@ -63,13 +66,13 @@ fn read_with_exports(listings: cli.File, calendar: cli.File, exports: [cli.File]
   }
 
   claim if succeeds {
-    (any input.read_calendar returned given { given.dates == result.trading_days.dates })
+    (any read_calendar returned given { given.dates == result.trading_days.dates })
       and any input.read_listings returned listed {
         ledger.same_listings(listed, result.instruments)
       }
   }
 
-  trading_days = read_file(calendar, input.read_calendar)
+  trading_days = read_file(calendar, read_calendar)
   instruments = read_file(listings, text => input.read_listings(text, trading_days))
   var entries = Ledger(trading_days, instruments)
   spec blank = entries
@@ -115,7 +118,7 @@ fn run(options: Options) {
   // Nothing is printed unless every condition, the sort order and every file have been accepted.
   claim never uses Stdout except [io.with_stdout]
   claim before io.with_stdout(_) {
-    input.read_table returned _
+    read_table returned _
       and (if options.calendar is none {
         input.read_date_columns returned _
       } else {
@@ -127,7 +130,7 @@ fn run(options: Options) {
 
   // The report is of the files that were read, and all of it is printed.
   claim before report_rows(_, used, _, _) {
-    any input.read_table returned given { given.rows == used.rows }
+    any read_table returned given { given.rows == used.rows }
   }
 
   claim before report_rows(reviewed, _, _, _) {
@@ -174,7 +177,7 @@ fn run(options: Options) {
     fail Failure { exit_code: 2, message: "--sort: {e.message}" }
   }
 
-  ticks = read_file(options.ticks, input.read_table)
+  ticks = read_file(options.ticks, read_table)
   var trades_outside: Text? = none
   daily = match options.calendar {
     none => read_file(options.instruments, input.read_date_columns)

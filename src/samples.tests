@@ -1,5 +1,11 @@
 // Sample files, and helpers, that the tests of the readers and the ledger share.
-import ./input { Mistake }
+import ./input/csv_file { Mistake }
+
+pub const bad_dates: List<Text> = [
+  "2026-02-29", "2026-10-1", "20261001", "20000", "1/10/2026", "2026-10-01T09:00", "n/a",
+]
+
+pub const date_rule = "must be a date, such as 2026-01-02"
 
 // Returns what's wrong with the file that's read, or "" if it's accepted.
 pub fn mistake_in<In, T>(read_file: fn(In) -> T fails Mistake, file: In) -> Text {
@@ -11,4 +17,19 @@ pub fn mistake_in<In, T>(read_file: fn(In) -> T fails Mistake, file: In) -> Text
 pub fn listings_of(rows: [Str]) -> Text {
   "instrument,first_day,last_day,former_name,renamed_on,price,old_band,old_tick\n"
     + rows.map(row => "{row},1,,").join("\n")
+}
+
+// Returns each text that typing one quote can make, before a character or over it.
+fn with_a_quote(text: Str) -> List<Text> {
+  var texts: List<Text> = ["{text}\""]
+  for at in 0..text.size {
+    texts.push("{text[..at]}\"{text[at..]}")
+    texts.push("{text[..at]}\"{text[at + 1..]}")
+  }
+
+  texts
+}
+
+pub fn with_two_quotes(text: Str) -> List<Text> {
+  with_a_quote(text).flat_map(quoted => with_a_quote(quoted))
 }
