@@ -1,5 +1,5 @@
-import ./input
 import ./input/calendar_file { read_calendar }
+import ./input/listings_file { read_listings }
 import ./review { Day }
 import ./samples { listings_of }
 
@@ -13,7 +13,7 @@ fn new_ledger() -> Ledger {
     OLD,1,,,,2026-10-06
     NEW,1,,,2026-10-05,2026-10-06
     """
-  Ledger(days, input.read_listings(listings, days))
+  Ledger(days, read_listings(listings, days))
 }
 
 const here = Place { export: 0, line: 2 }
@@ -92,7 +92,7 @@ test "a day is missing until a row remains for it, unless nothing was listed" {
 // Each of `rows` has an instrument, first_day, last_day, former_name and renamed_on.
 fn ledger_of(rows: [Str]) -> Ledger {
   days = new_ledger().trading_days
-  Ledger(days, input.read_listings(listings_of(rows), days))
+  Ledger(days, read_listings(listings_of(rows), days))
 }
 
 test "rows count under the former name before the renaming, and under the present one from it" {

@@ -3,9 +3,11 @@ import cli
 import io
 import system
 import ./conditions { Condition }
-import ./input { DailyTrades }
 import ./input/calendar_file { read_calendar }
 import ./input/csv_file { Mistake }
+import ./input/date_columns_file { DailyTrades, read_date_columns }
+import ./input/export_file { read_export, refuse_missing_day }
+import ./input/listings_file { read_listings }
 import ./input/table_file { read_table }
 import ./ledger { Ledger }
 import ./ordering { SortKey }
@@ -60,31 +62,29 @@ inline fn read_file<T: Owned>(file: cli.File, parse: fn(Str) -> T fails Mistake)
 fn read_with_exports(listings: cli.File, calendar: cli.File, exports: [cli.File]) -> Ledger {
   // Every export is read, none of the files is refused, and no day is missing.
   claim if succeeds {
-    input.read_export.calls.size == exports.size
-      and not input.read_export failed _
+    read_export.calls.size == exports.size
+      and not read_export failed _
       and result.missing_day() is none
   }
 
   claim if succeeds {
     (any read_calendar returned given { given.dates == result.trading_days.dates })
-      and any input.read_listings returned listed {
-        ledger.same_listings(listed, result.instruments)
-      }
+      and any read_listings returned listed { ledger.same_listings(listed, result.instruments) }
   }
 
   trading_days = read_file(calendar, read_calendar)
-  instruments = read_file(listings, text => input.read_listings(text, trading_days))
+  instruments = read_file(listings, text => read_listings(text, trading_days))
   var entries = Ledger(trading_days, instruments)
   spec blank = entries
   file_names = exports.map(file => file.text())
   for at, file in exports {
-    invariant input.read_export.calls.size == at
+    invariant read_export.calls.size == at
     invariant ledger.same_listings(blank.instruments, entries.instruments)
 
-    read_file(file, text => input.read_export(text, file_names, at, edit entries))
+    read_file(file, text => read_export(text, file_names, at, edit entries))
   }
 
-  input.refuse_missing_day(entries) catch e { fail Failure.in_file(calendar, e) }
+  refuse_missing_day(entries) catch e { fail Failure.in_file(calendar, e) }
   entries
 }
 
@@ -120,7 +120,7 @@ fn run(options: Options) {
   claim before io.with_stdout(_) {
     read_table returned _
       and (if options.calendar is none {
-        input.read_date_columns returned _
+        read_date_columns returned _
       } else {
         read_with_exports returned _
       })
@@ -135,7 +135,7 @@ fn run(options: Options) {
 
   claim before report_rows(reviewed, _, _, _) {
     if options.calendar is none {
-      any input.read_date_columns returned listed { listed.instruments == reviewed }
+      any read_date_columns returned listed { listed.instruments == reviewed }
     } else {
       any read_with_exports returned entries { entries.instruments == reviewed }
     }
@@ -180,7 +180,7 @@ fn run(options: Options) {
   ticks = read_file(options.ticks, read_table)
   var trades_outside: Text? = none
   daily = match options.calendar {
-    none => read_file(options.instruments, input.read_date_columns)
+    none => read_file(options.instruments, read_date_columns)
     some(calendar) => {
       entries = read_with_exports(options.instruments, calendar, options.exports)
       trades_outside = warnings.of_trades_outside(entries)

@@ -1,6 +1,6 @@
 // What may be a slip in the files, but may also be right, and so doesn't stop the review.
 import time { Date }
-import ./input { DailyTrades }
+import ./input/date_columns_file { DailyTrades }
 import ./ledger { Ledger }
 
 // Whether some instrument was listed on the day at this position, and none had a trade.
