@@ -1,6 +1,7 @@
 // Enters the rows of the daily trades exports in the instruments' days.
 import time { Date }
 import ./calendar { Calendar }
+import ./names { holds_name, is_listed_as, is_listed_on, is_named }
 import ./review { Instrument, days_in_period, total_trades }
 import ./tick_table { TickTable }
 
@@ -96,23 +97,8 @@ spec fn is_indexed(instrument: Instrument, at: Int, users_of: Map<Text, List<Siz
     and if instrument.renaming is some(renaming) { users_of[renaming.former_name].has(at) }
 }
 
-// Whether the row has the instrument's name for its date.
-pub spec fn is_named_in(instrument: Instrument, row: ExportRow) -> Bool {
-  match instrument.renaming {
-    none => row.instrument == instrument.name
-    some(renaming) => (row.instrument == renaming.former_name and row.date < renaming.renamed_on)
-      or (row.instrument == instrument.name and row.date >= renaming.renamed_on)
-  }
-}
-
-pub spec fn is_listed_on(instrument: Instrument, date: Date, trading_days: Calendar) -> Bool {
-  any at, day in trading_days.dates {
-    day == date and at < instrument.days.size and instrument.days[at] is not :not_listed
-  }
-}
-
 pub spec fn owns(instrument: Instrument, row: ExportRow, trading_days: Calendar) -> Bool {
-  is_named_in(instrument, row) and is_listed_on(instrument, row.date, trading_days)
+  is_listed_as(instrument, row.instrument, row.date, trading_days)
 }
 
 spec fn has_one_owner(row: ExportRow, instruments: [Instrument], trading_days: Calendar) -> Bool {
@@ -191,13 +177,12 @@ fn users_of_renamed_names(instruments: [Instrument]) -> Map<Text, List<Size>> {
   users_of
 }
 
-// Whether these are the positions of the row's instrument and date, and it was listed that day.
+// Whether these are the positions of an instrument that owns the row, and of the row's date.
 spec fn Ledger.belongs_in(self, row: ExportRow, instrument: Int, day: Int) -> Bool {
   0 <= instrument < @instruments.size
     and 0 <= day < @trading_days.dates.size
-    and is_named_in(@instruments[instrument], row)
+    and owns(@instruments[instrument], row, @trading_days)
     and @trading_days.dates[day] == row.date
-    and @instruments[instrument].days[day] is not :not_listed
 }
 
 // A row that could be either of two instruments' is stray too, since it can't count for both.
@@ -210,6 +195,8 @@ fn Ledger.slot_for(self, row: ExportRow) -> Slot {
   claim if succeeds { @belongs_in(row, result.instrument, result.day) }
 
   if @users_of.get(row.instrument) is some(users) { return @slot_among(row, users) }
+
+  // The name is in no renaming, so at most one instrument has it, and has it on every date.
   instrument = @position_of.get(row.instrument) else fail Stray.unknown_instrument
   day = @trading_days.position(row.date) else fail Stray.not_a_trading_day
   if not @is_listed(instrument, day) { fail Stray.not_listed }
@@ -219,34 +206,29 @@ fn Ledger.slot_for(self, row: ExportRow) -> Slot {
 fn Ledger.slot_among(self, row: ExportRow, users: [Size]) -> Slot {
   proved require every at in users { at < @instruments.size }
   proved require every at, instrument in @instruments {
-    if is_named_in(instrument, row) { users.has(at) }
+    if is_named(instrument, row.instrument, row.date) { users.has(at) }
   }
 
   claim fails == @is_stray(row)
   claim if succeeds { @belongs_in(row, result.instrument, result.day) }
 
   day = @trading_days.position(row.date) else fail @why_stray(row, users, none)
-  owner = users.first_where(at => @fits(row, at, day)) else fail @why_stray(row, users, day)
-  if users.first_where(at => at != owner and @fits(row, at, day)) is some(other) {
-    fail Stray.shared_name(owner, other)
-  }
+  owner = users.first_where(at => holds_name(@instruments[at], row.instrument, day, @trading_days))
+    else fail @why_stray(row, users, day)
 
+  rival = users.first_where(at => {
+    at != owner and holds_name(@instruments[at], row.instrument, day, @trading_days)
+  })
+
+  if rival is some(other) { fail Stray.shared_name(owner, other) }
   Slot { instrument: owner, day }
-}
-
-fn Ledger.fits(self, row: ExportRow, instrument: Size, day: Size) -> Bool {
-  claim if @trading_days.dates.get(day) == row.date {
-    result == owns(@instruments[instrument], row, @trading_days)
-  }
-
-  @is_listed(instrument, day) and @instruments[instrument].name_on(row.date) == row.instrument
 }
 
 fn Ledger.is_listed(self, instrument: Size, day: Size) -> Bool {
   @instruments[instrument].days[day] is not :not_listed
 }
 
-// Explains a row that fits none of its name's users, by the one that it was most likely meant for.
+// Explains a row that none of its name's users owns, by the one that it was most likely meant for.
 fn Ledger.why_stray(self, row: ExportRow, users: [Size], day: Size?) -> Stray {
   meant = users.first_where(at => day is some(on) and @is_listed(at, on))
     else users.first_where(at => @instruments[at].name_on(row.date) == row.instrument)
@@ -368,7 +350,7 @@ pub proof fn renaming_is_ignored(renamed: Ledger, plain: Ledger, at: Size, ticks
       and if row.trades > 0
           and is_listed_on(renamed.instruments[at], row.date, renamed.trading_days) {
             (plain.rows[i].instrument == plain.instruments[at].name)
-              == is_named_in(renamed.instruments[at], row)
+              == is_named(renamed.instruments[at], row.instrument, row.date)
           }
   }
 

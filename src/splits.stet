@@ -1,6 +1,7 @@
 // Finds a renamed instrument that has been listed as two, with a row for each of its names.
 import time { Date }
 import ./calendar { Calendar }
+import ./names { holds_name, is_listed_as }
 import ./review { Instrument, Renaming }
 
 // `renamed` and `earlier` are the positions of the two among the instruments.
@@ -13,16 +14,9 @@ pub spec fn is_split(renamed: Instrument, earlier: Instrument, trading_days: Cal
     and renaming.former_name != renamed.name
     and renamed.first_day is some(first_day)
     and renaming.renamed_on <= first_day
-    and any at, date in trading_days.dates {
-      date < renaming.renamed_on and is_listed_as(earlier, renaming.former_name, at, date)
+    and any date in trading_days.dates {
+      date < renaming.renamed_on and is_listed_as(earlier, renaming.former_name, date, trading_days)
     }
-}
-
-spec fn is_listed_as(instrument: Instrument, name: Str, at: Int, date: Date) -> Bool {
-  instrument.days.get(at) is some(:no_trading | :traded(_)) and match instrument.renaming {
-    some(renaming) if date < renaming.renamed_on => name == renaming.former_name
-    else => name == instrument.name
-  }
 }
 
 // Returns the first in the file's order. An instrument that's listed only from its renaming on has
@@ -76,8 +70,8 @@ spec fn is_noted(
   first_use: Map<Text, Date>,
   trading_days: Calendar,
 ) -> Bool {
-  every at, date in trading_days.dates {
-    if is_listed_as(instrument, name, at, date) {
+  every date in trading_days.dates {
+    if is_listed_as(instrument, name, date, trading_days) {
       first_use.get(name) is some(first) and first <= date
     }
   }
@@ -116,18 +110,16 @@ fn note_use(
 
 // Returns the earliest trading day on which the instrument was listed under this name.
 fn first_day_as(instrument: Instrument, name: Str, trading_days: Calendar) -> Date? {
-  claim every at, date in trading_days.dates {
-    if is_listed_as(instrument, name, at, date) { result is some(first) and first <= date }
-  }
-
-  claim if result is some(first) {
-    any at, date in trading_days.dates {
-      date == first and is_listed_as(instrument, name, at, date)
+  claim every date in trading_days.dates {
+    if is_listed_as(instrument, name, date, trading_days) {
+      result is some(first) and first <= date
     }
   }
 
+  claim if result is some(first) { is_listed_as(instrument, name, first, trading_days) }
+
   for at, date in trading_days.dates {
-    if instrument.days[at] is not :not_listed and instrument.name_on(date) == name { return date }
+    if holds_name(instrument, name, at, trading_days) { return date }
   }
 
   none
