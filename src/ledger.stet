@@ -45,7 +45,7 @@ pub type Ledger {
   claim every instrument in @instruments { instrument.days.size == @trading_days.dates.size }
   claim every at, instrument in @instruments { @position_of.get(instrument.name) == at }
   claim every name, at in @position_of { at < @instruments.size and @instruments[at].name == name }
-  claim every at, instrument in @instruments { is_indexed(instrument, at, @users_of) }
+  claim every at, instrument in @instruments { is_found_by_its_names(instrument, at, @users_of) }
   claim every _, users in @users_of {
     every at in users { at < @instruments.size }
   }
@@ -68,13 +68,18 @@ pub type Ledger {
   }
 
   // Every other trade is in a row that `outside` covers.
-  claim covers(@outside, @rows, @trading_days)
+  claim sums_up_trades_outside(@outside, @rows, @trading_days)
 
 pub spec fn has_trades_outside(row: ExportRow, trading_days: Calendar) -> Bool {
   row.trades > 0 and not trading_days.spans(row.date)
 }
 
-spec fn covers(outside: Outside?, rows: [ExportRow], trading_days: Calendar) -> Bool {
+// Whether `outside` has the count, and the first and last dates, that the warning has to give.
+spec fn sums_up_trades_outside(
+  outside: Outside?,
+  rows: [ExportRow],
+  trading_days: Calendar,
+) -> Bool {
   dates = rows.filter(row => has_trades_outside(row, trading_days)).map(row => row.date)
   match outside {
     none => dates.size == 0
@@ -85,14 +90,22 @@ spec fn covers(outside: Outside?, rows: [ExportRow], trading_days: Calendar) -> 
   }
 }
 
-spec fn has_its_keys(instrument: Instrument, users_of: Map<Text, List<Size>>) -> Bool {
+// Whether both names of a renamed instrument have a list of users, so that a row under either one
+// is matched by its date too.
+spec fn has_lists_for_renaming(instrument: Instrument, users_of: Map<Text, List<Size>>) -> Bool {
   if instrument.renaming is some(renaming) {
     users_of.has(instrument.name) and users_of.has(renaming.former_name)
   }
 }
 
-spec fn is_indexed(instrument: Instrument, at: Int, users_of: Map<Text, List<Size>>) -> Bool {
-  has_its_keys(instrument, users_of)
+// Whether the instrument, whose position is `at`, is in the list of each of its names that has one.
+// So looking up a row's name misses no instrument that could own the row.
+spec fn is_found_by_its_names(
+  instrument: Instrument,
+  at: Int,
+  users_of: Map<Text, List<Size>>,
+) -> Bool {
+  has_lists_for_renaming(instrument, users_of)
     and (if users_of.get(instrument.name) is some(users) { users.has(at) })
     and if instrument.renaming is some(renaming) { users_of[renaming.former_name].has(at) }
 }
@@ -151,7 +164,7 @@ pub fn Ledger.new(take trading_days: Calendar, take instruments: List<Instrument
 }
 
 fn users_of_renamed_names(instruments: [Instrument]) -> Map<Text, List<Size>> {
-  claim every at, instrument in instruments { is_indexed(instrument, at, result) }
+  claim every at, instrument in instruments { is_found_by_its_names(instrument, at, result) }
   claim every _, users in result {
     every at in users { at < instruments.size }
   }
@@ -159,7 +172,7 @@ fn users_of_renamed_names(instruments: [Instrument]) -> Map<Text, List<Size>> {
   var users_of = Map<Text, List<Size>>()
   for at, instrument in instruments {
     invariant every _, users in users_of { users.size == 0 }
-    invariant every i in 0..at { has_its_keys(instruments[i], users_of) }
+    invariant every i in 0..at { has_lists_for_renaming(instruments[i], users_of) }
 
     renaming = instrument.renaming else continue
     users_of[instrument.name] = []
@@ -167,8 +180,8 @@ fn users_of_renamed_names(instruments: [Instrument]) -> Map<Text, List<Size>> {
   }
 
   for at, instrument in instruments {
-    invariant every each_one in instruments { has_its_keys(each_one, users_of) }
-    invariant every i in 0..at { is_indexed(instruments[i], i, users_of) }
+    invariant every each_one in instruments { has_lists_for_renaming(each_one, users_of) }
+    invariant every i in 0..at { is_found_by_its_names(instruments[i], i, users_of) }
 
     if edit users_of.get(instrument.name) is some(users) { users.push(at) }
     if instrument.renaming is some(renaming) { users_of[renaming.former_name].push(at) }

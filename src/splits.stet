@@ -45,7 +45,7 @@ pub fn find(instruments: [Instrument], trading_days: Calendar) -> Split? {
     Renaming { former_name, renamed_on } = renaming_at_start(instrument) else continue
     if first_use.get(former_name) is some(date) and date < renamed_on {
       earlier = instruments.find_where(other => {
-        first_day_as(other, former_name, trading_days) is some(day) and day < renamed_on
+        earliest_use(other, former_name, trading_days) is some(day) and day < renamed_on
       }) else panic("an instrument was listed under the name on that date")
 
       return Split { renamed: at, earlier, former_name }
@@ -104,12 +104,12 @@ fn note_use(
   name: Str,
   trading_days: Calendar,
 ) {
-  date = first_day_as(instrument, name, trading_days) else return
+  date = earliest_use(instrument, name, trading_days) else return
   first_use[name] = min(first_use.get(name) else date, date)
 }
 
 // Returns the earliest trading day on which the instrument was listed under this name.
-fn first_day_as(instrument: Instrument, name: Str, trading_days: Calendar) -> Date? {
+fn earliest_use(instrument: Instrument, name: Str, trading_days: Calendar) -> Date? {
   claim every date in trading_days.dates {
     if is_listed_as(instrument, name, date, trading_days) {
       result is some(first) and first <= date
