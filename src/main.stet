@@ -5,7 +5,7 @@ import system
 import ./conditions { Condition }
 import ./input/calendar_file { read_calendar }
 import ./input/csv_file { Mistake }
-import ./input/date_columns_file { DailyTrades, read_date_columns }
+import ./input/date_columns_file { read_date_columns }
 import ./input/export_file { read_export, refuse_missing_day }
 import ./input/listings_file { read_listings }
 import ./input/table_file { read_table }
@@ -88,6 +88,36 @@ fn read_with_exports(listings: cli.File, calendar: cli.File, exports: [cli.File]
   entries
 }
 
+// The instruments with their trades, from either form of input, and what to warn of after the
+// report. The warnings are about all of the instruments, whatever the conditions pick.
+data Trading { instruments: List<Instrument>, warnings: List<Text> }
+
+fn read_trading(options: Options) -> Trading {
+  claim if succeeds and options.calendar is none {
+    any read_date_columns returned daily {
+      result.instruments == daily.instruments
+        and result.warnings == warnings.for_date_columns(daily)
+    }
+  }
+
+  claim if succeeds and options.calendar is not none {
+    any read_with_exports returned entries {
+      result.instruments == entries.instruments and result.warnings == warnings.for_exports(entries)
+    }
+  }
+
+  match options.calendar {
+    none => {
+      daily = read_file(options.instruments, read_date_columns)
+      Trading { warnings: warnings.for_date_columns(daily), instruments: daily.instruments }
+    }
+    some(calendar) => {
+      entries = read_with_exports(options.instruments, calendar, options.exports)
+      Trading { warnings: warnings.for_exports(entries), instruments: entries.instruments }
+    }
+  }
+}
+
 // The reviews of the instruments that meet every condition, in the file's order.
 spec fn wanted_rows(instruments: [Instrument], ticks: TickTable, wanted: [Condition]) -> [Row] {
   instruments
@@ -110,63 +140,46 @@ fn report_rows(
   rows
 }
 
-// A log line would cut a long list of dates short. If a warning can't be written, the exit code
-// stays as it is.
+fn print_review(rows: [Row], messages: [Text]) {
+  // All of the report is printed, and nothing else is on standard output.
+  claim never uses Stdout except [io.with_stdout]
+  claim if succeeds {
+    any report.render(shown) returned text { shown == rows and io.printed() == text.bytes }
+  }
+
+  // A warning only ever follows a whole report, and none is left out.
+  claim never uses Stderr except [warn]
+  claim before warn(_) { io.with_stdout returned _ }
+  claim if succeeds {
+    every message in messages { warn(message) called }
+  }
+
+  io.with_stdout(print => print(report.render(rows))) catch e {
+    fail Failure { exit_code: 3, message: "the report is incomplete: {e.text()}" }
+  }
+
+  for message in messages { warn(message) }
+}
+
+// A write that fails is ignored, so that a warning can't change the exit code.
 fn warn(message: Str) { io.print_error("tick-review: warning: {message}") }
 
 fn run(options: Options) {
+  claim never uses Stdout except [print_review]
+  claim never uses Stderr except [print_review]
+  claim if succeeds { print_review returned _ and print_review.calls.size == 1 }
+
   // Nothing is printed unless every condition, the sort order and every file have been accepted.
-  claim never uses Stdout except [io.with_stdout]
-  claim before io.with_stdout(_) {
-    read_table returned _
-      and (if options.calendar is none {
-        read_date_columns returned _
-      } else {
-        read_with_exports returned _
-      })
-      and not Condition.parse failed _
-      and not ordering.parse failed _
+  // What's printed is then the report of those files, and their warnings.
+  claim before print_review(_, _) { not Condition.parse failed _ and not ordering.parse failed _ }
+  claim before print_review(shown, messages) {
+    (any report_rows returned rows { rows == shown })
+      and any read_trading returned trading { trading.warnings == messages }
   }
 
-  // The report is of the files that were read, and all of it is printed.
-  claim before report_rows(_, used, _, _) {
-    any read_table returned given { given.rows == used.rows }
-  }
-
-  claim before report_rows(reviewed, _, _, _) {
-    if options.calendar is none {
-      any read_date_columns returned listed { listed.instruments == reviewed }
-    } else {
-      any read_with_exports returned entries { entries.instruments == reviewed }
-    }
-  }
-
-  claim if succeeds {
-    any report_rows returned rows {
-      any report.render(shown) returned text { shown == rows and io.printed() == text.bytes }
-    }
-  }
-
-  // A warning only ever follows a whole report, and is about all of the instruments.
-  claim never uses Stderr except [warn]
-  claim before warn(_) { io.with_stdout returned _ }
-  claim before report_rows(reviewed, _, _, _) {
-    any warnings.of_quiet_days(checked) returned _ { checked.instruments == reviewed }
-  }
-
-  claim if succeeds {
-    any warnings.of_quiet_days returned found { found is none or warn(found else "") called }
-  }
-
-  // No report leaves out an exported trade without a warning.
-  claim if succeeds and options.calendar is not none {
-    any read_with_exports returned entries {
-      any warnings.of_trades_outside(checked) returned found {
-        checked.rows == entries.rows
-          and checked.trading_days.dates == entries.trading_days.dates
-          and (found is none or warn(found else "") called)
-      }
-    }
+  claim before report_rows(reviewed, used, _, _) {
+    (any read_table returned given { given.rows == used.rows })
+      and any read_trading returned trading { trading.instruments == reviewed }
   }
 
   wanted = options.conditions.map(text => Condition.parse(text)) catch e {
@@ -178,24 +191,8 @@ fn run(options: Options) {
   }
 
   ticks = read_file(options.ticks, read_table)
-  var trades_outside: Text? = none
-  daily = match options.calendar {
-    none => read_file(options.instruments, read_date_columns)
-    some(calendar) => {
-      entries = read_with_exports(options.instruments, calendar, options.exports)
-      trades_outside = warnings.of_trades_outside(entries)
-      DailyTrades { dates: entries.trading_days.dates, instruments: entries.instruments }
-    }
-  }
-
-  quiet_days = warnings.of_quiet_days(daily)
-  rows = report_rows(daily.instruments, ticks, wanted, sort_keys)
-  io.with_stdout(print => print(report.render(rows))) catch e {
-    fail Failure { exit_code: 3, message: "the report is incomplete: {e.text()}" }
-  }
-
-  if quiet_days is some(message) { warn(message) }
-  if trades_outside is some(message) { warn(message) }
+  trading = read_trading(options)
+  print_review(report_rows(trading.instruments, ticks, wanted, sort_keys), trading.warnings)
 }
 
 fn main() -> u8 {
