@@ -211,7 +211,7 @@ review that exits with 0 has tried to print each one that's due:
 The command as a whole isn't proved never to crash. It makes checks as it runs, and one that failed
 would end the run before any of the report was printed.
 
-test/model.py compares whole reports with a separate model of the spec. It tries 1,400 small reviews
+test/compare.py compares whole reports with a separate model, test/model.py. It tries 1,400 small reviews
 with random tables, conditions and sort orders. It also tries 3,000 small reviews from exports,
 shuffled, split and often with mistakes, half of them with renamings. Each has to give the same report
 as its date columns, or name the first mistake. Each report has to come with just the warnings that

@@ -3,7 +3,7 @@
 import sys
 
 sys.dont_write_bytecode = True  # Importing the model mustn't leave files in test/.
-import model
+import compare
 
-model.check(50_000, 92, model.USUAL_CONDITIONS[:1], [("new_band", 1), ("price", -1)])
-model.check_a_year_of_exports()
+compare.check(50_000, 92, compare.USUAL_CONDITIONS[:1], [("new_band", 1), ("price", -1)])
+compare.check_a_year_of_exports()
