@@ -3,7 +3,10 @@
 import sys
 
 sys.dont_write_bytecode = True  # Importing the model mustn't leave files in test/.
-import compare
+import draw
+from compare import check_date_columns, check_exports
+from model import SortKey
 
-compare.check(50_000, 92, compare.USUAL_CONDITIONS[:1], [("new_band", 1), ("price", -1)])
-compare.check_a_year_of_exports()
+order = [SortKey("new_band"), SortKey("price", descending=True)]
+check_date_columns(draw.date_columns(50_000, 92), [draw.EVERY_ROW], order)
+assert check_exports(draw.a_year_of_exports())
