@@ -33,9 +33,7 @@ read as UTF-8 text, and 3 if the report couldn't be written. If a pipe's reader 
 `head` does, it ends quietly with 141.
 
 ## The files
-All are CSV with a line of headings, and their columns may be in any order. Check that they're
-complete: the command can't tell if a day's column or a file's last rows are missing, or if its last
-cell is cut short, and may then give wrong bands and ticks without warning.
+All are CSV with a line of headings, and their columns may be in any order.
 
 **The instruments** have a row each, with `instrument`, `price`, `old_band`, `old_tick`, and a column
 for each of the venue's trading days in the period, headed by its date, such as `2026-10-01`.
@@ -57,8 +55,6 @@ higher `min_trades`. The lowest band, and each band's lowest range, must start a
 
 Prices and ticks may have 8 decimal places, and be up to 92 billion. `min_trades` may have 2 places.
 Each may have a negative exponent of up to three digits, as in `1E-05`, but none like `1E+02`.
-
-Names that look alike, such as `alder` and `ALDER`, are different instruments.
 
 ## Reviewing from exports
 `--calendar` and `--trades` have to be used together. Dates look like `2026-10-01`, and rows may be
@@ -88,7 +84,6 @@ a renaming of its own, so that the two don't have the name on the same day.
 **One instrument can't have a row for each of its names.** It's a mistake if a row's `renamed_on` is
 on or before its `first_day`, and another instrument was listed under that row's former name on a
 calendar day before that `renamed_on`. Delete the old row, and put back the original `first_day`.
-Two rows with no renaming filled in can't be told from two instruments.
 
 **Each export** has `date`, `instrument` and `trades`, which is a whole number, and never empty or
 `n/a`. Several exports are read as one. An instrument's day with no row counts as zero.
@@ -103,9 +98,6 @@ Two rows with no renaming filled in can't be told from two instruments.
    export is probably missing. If the day really was quiet, add one row with 0 trades for an
    instrument that was listed. That day is then only warned of.
 
-**An export that lacks only some of a day's rows can't be detected.** Those instruments count as
-having no trades that day, and may get too low a band without warning.
-
 ## Warnings
 A warning is one line on standard error, after the report. It's about all the instruments, whatever
 the conditions pick, and never changes the report or the exit code. There's none unless the whole
@@ -118,17 +110,13 @@ report was written, so piping a long one into `head` loses them.
    exports, then their earliest and latest dates, and the period's first and last. Check the
    calendar's ends, and the rows' dates.
 
-They come in that order, and with nothing to warn of, standard error stays empty. **That doesn't
-mean that the files are complete.** The warnings can't catch:
-- a day that lacks only some of its trades, even if just one trade is left
-- a missing date column, or a day that's missing from both the calendar and the exports
-- a date that's mistyped as another trading day in the period, unless the instrument already has a
-  row for that day or wasn't listed on it, which stops the review
-- a wrong count, price or listing date, or a row that's missing from the table
+They come in that order, and with nothing to warn of, standard error stays empty. That doesn't mean
+that the files are complete, as "Limits" explains.
 
 ## Picking and sorting rows
 The fields are the report's columns, and also `band_changed`, `tick_changed` and `unrated`, which are
-true or false. `average` is rounded down to 2 places, and conditions see it as it's printed.
+true or false. `average` is rounded down to 2 places, and conditions see it as it's printed. So
+`average > 3.33` leaves out an instrument with 10 trades in 3 days.
 
 `--where` (`-w`) takes a condition. If you give several, a row has to meet them all.
 
@@ -145,6 +133,30 @@ so `new_band != old_band` is true if both are missing. Use `band_changed`, which
 
 `--sort` (`-s`) takes fields, as in `new_band,-price`, where a minus sign means descending. Missing
 values go last in either direction, and rows that tie stay in the file's order.
+
+## Limits
+**The command can't tell that a valid file is incomplete or wrong.** Each of these slips can give a
+wrong band or tick with no warning, so check for them yourself:
+- A file is cut short, so that its last rows are missing or its last cell has lost some digits.
+- A row is missing from the table, or a count, a price or a listing date is wrong.
+- A date column is missing, or a day is missing from both the calendar and the exports.
+- An export lacks only some of a day's rows, even all but one. The instruments that it leaves out
+  count as having no trades that day.
+- A row's date is mistyped as another trading day in the period. That stops the review only if the
+  instrument already has a row for that day, or wasn't listed on it.
+- A `first_day` is forgotten. The days before the listing then count as zero, and lower the average.
+- Two names look alike, such as `alder` and `ALDER`. They're different instruments, and each gets a
+  band of its own.
+- A renamed instrument has a row for each of its names, with no renaming filled in. The two rows
+  can't be told from two instruments.
+
+**Some honest files are refused,** and have to be edited by hand:
+- One row can't describe an instrument that was renamed twice in a period, since it has room for
+  only one former name.
+- Padding, which is a row with 0 trades, can be refused as a repeat under a name that was handed on.
+  Say that WILLOW was SALLOW until 5 October, and a new SALLOW is listed from that day. WILLOW's
+  padding `2026-10-05,SALLOW,0` is then taken as the new SALLOW's, and repeats its real row.
+- A space outside a quoted cell's quotes, as in `A, "5"`, is refused.
 
 ## What's proved, and what's tested
 The proofs cover the work between reading the files and laying out the report. A mistake at either
