@@ -1,10 +1,14 @@
 # tick-review
 
-A command for the quarterly review of tick sizes. It gives each instrument a liquidity band from
-its average daily trades, and a tick from that band and its closing price, and prints them beside
-the old ones.
+Market surveillance staff at a trading venue use this command to review tick sizes every quarter. A
+tick is the smallest step by which an instrument's price may move. The command gives each instrument
+a liquidity band from its average daily trades, and then a tick from that band and its closing
+price. It prints them beside the old ones, so that a reviewer can see what has to change.
 
-Build it with `stet build`, which writes tmp/main. The files in examples/ are made up.
+## Running a review
+Run `stet build` in this folder. It writes the command to tmp/main, which calls itself `tick-review`
+in its messages and its `--help`. Give it a file of instruments with their trades on each day, and
+the venue's table of bands and ticks. The files in examples/ are made up.
 
     $ tmp/main examples/instruments.csv examples/table.csv
     instrument   price  days  average  old_band  new_band  old_tick  new_tick
@@ -16,24 +20,32 @@ Build it with `stet build`, which writes tmp/main. The files in examples/ are ma
     MAPLE         0.84     4     0.00         1         1     0.010     0.010
     ROWAN            -     0        -         2   unrated     0.050         -
 
+Add `--where` to pick the rows that you want, and `--sort` to put them in order.
+
     $ tmp/main examples/instruments.csv examples/table.csv --where 'band_changed and price > 100' --sort -price
     instrument  price  days  average  old_band  new_band  old_tick  new_tick
     CEDAR       250.5     4     9.75         2         1       0.5       1.0
     ALDER       142.6     4   693.75         3         4       0.2       0.1
 
-You can also give it the venue's daily trades exports, with a calendar, in place of a column for
-each day. This example prints the same report as the first:
-
-    tick-review INSTRUMENTS TABLE --calendar DAYS --trades EXPORT [--trades EXPORT]...
+The trades can also come from the venue's daily exports, with a calendar of its trading days. Repeat
+`--trades` for each export. These files have the same trades, and so give the same report.
 
     $ tmp/main examples/listings.csv examples/table.csv --calendar examples/days.csv --trades examples/october.csv
+    instrument   price  days  average  old_band  new_band  old_tick  new_tick
+    ALDER       142.60     4   693.75         3         4     0.200     0.100
+    BIRCH       100.00     4    11.50         2         2     0.050     0.500
+    CEDAR       250.50     4     9.75         2         1     0.500     1.000
+    HAZEL         8.35     4   101.00         3         3     0.002     0.002
+    LARCH        36.20     2    80.00         -         3         -     0.020
+    MAPLE         0.84     4     0.00         1         1     0.010     0.010
+    ROWAN            -     0        -         2   unrated     0.050         -
 
-It exits with 1 for a mistake in a file, 2 for a mistake on the command line or a file that it can't
-read as UTF-8 text, and 3 if the report couldn't be written. If a pipe's reader stops early, as
-`head` does, it ends quietly with 141.
+The command exits with 0 once it has written the report. It exits with 1 for a mistake in a file, 2
+for a mistake on the command line or a file that it can't read as UTF-8 text, and 3 if the report
+couldn't be written. If a pipe's reader stops early, as `head` does, it ends quietly with 141.
 
 ## The files
-All are CSV with a line of headings, and their columns may be in any order.
+Every file is CSV with a line of headings, and its columns may be in any order.
 
 **The instruments** have a row each, with `instrument`, `price`, `old_band`, `old_tick`, and a column
 for each of the venue's trading days in the period, headed by its date, such as `2026-10-01`.
@@ -55,6 +67,11 @@ higher `min_trades`. The lowest band, and each band's lowest range, must start a
 
 Prices and ticks may have 8 decimal places, and be up to 92 billion. `min_trades` may have 2 places.
 Each may have a negative exponent of up to three digits, as in `1E-05`, but none like `1E+02`.
+
+## Bands and ticks
+An instrument's average is its trades divided by the days on which it was listed. It gets the
+highest band whose `min_trades` its exact average reaches. Its tick is from that band's row for its
+price, and a price that falls on a boundary takes the row that starts there.
 
 ## Reviewing from exports
 `--calendar` and `--trades` have to be used together. Dates look like `2026-10-01`, and rows may be
@@ -142,8 +159,8 @@ wrong band or tick with no warning, so check for them yourself:
 - A date column is missing, or a day is missing from both the calendar and the exports.
 - An export lacks only some of a day's rows, even all but one. The instruments that it leaves out
   count as having no trades that day.
-- A row's date is mistyped as another trading day in the period. That stops the review only if the
-  instrument already has a row for that day, or wasn't listed on it.
+- A row's date is mistyped as another trading day in the period. That's noticed only if it breaks a
+  rule for exports, as when the instrument already has a row for that day, or wasn't listed on it.
 - A `first_day` is forgotten. The days before the listing then count as zero, and lower the average.
 - Two names look alike, such as `alder` and `ALDER`. They're different instruments, and each gets a
   band of its own.
@@ -159,74 +176,50 @@ wrong band or tick with no warning, so check for them yourself:
 - A space outside a quoted cell's quotes, as in `A, "5"`, is refused.
 
 ## What's proved, and what's tested
-The proofs cover the work between reading the files and laying out the report. A mistake at either
-end could still give a wrong report, and these jobs are only tested:
-- **Most of reading the files:** splitting them into rows and cells, checking headings, reading
-  names, dates, prices, ticks, bands and thresholds, and accepting every valid file. So is passing
-  the right cells to the proved parts below, and counting the rows of every export.
-- **Conditions:** reading and passing on `--where` and `--sort`, and whether a row meets a condition.
-- **Laying out the report:** that each row gets its line, with the right digits in the right columns.
-- **Mistakes:** that a message names the right one and where it is, and which exit code it gets.
-- **Writing the warnings:** that each line has the dates and the count that were found, that they
-  come in order, and that one which can't be written leaves the exit code alone.
+The proofs cover the work between reading the files and laying out the report. Both of those ends
+are mostly just tested, so a bug in either could still give a wrong report.
 
-**Bands and ticks** are proved for every table and instrument:
-- Each instrument gets a result, with no crash or overflow, however many days and trades there are.
-- An instrument with more average daily trades never gets a lower band than one with fewer.
-- Its band is the highest whose threshold its exact average reaches. Days without trading count as
-  zero in that average.
-- Its tick is from the table's row for that band and price, and a price on a boundary takes the row
-  that starts there.
-- It's unrated if, and only if, it has no days in the period.
+### Proved
+- **Bands and ticks** are given as "Bands and ticks" says, for every table and instrument. More
+  average daily trades never give a lower band, and just the instruments with no days are unrated.
+- **A day's cell** means just what "The files" says, so a day without trading counts as zero. With a
+  calendar, an instrument's days are exactly the calendar's days from `first_day` to `last_day`.
+- **Each row that's read** gives one instrument, and no two have the same name. An instrument with
+  a row for each of its names is refused, as is a table whose bands or ranges break the rules.
+- **Each exported trade** in the period is counted once, for the one instrument that was listed
+  under that name on that date, or else its row is refused. A well-formed row is refused, and a day
+  is reported as missing, just when rules 2 to 4 of "Reviewing from exports" say so.
+- **The order of the exports' rows, and renamings,** don't change an instrument's result, so long as
+  the rows are accepted both ways.
+- **The report's rows** are just those that meet all the conditions, once each, in the sort order.
+  Each field holds the value that was read or worked out, and the flags agree with the columns.
+- **Warnings** come only after a whole report. Just the quiet days and the rows with trades outside
+  the period are found, and a review that exits with 0 has tried to print each warning that's due.
+- **No report is printed** if a file, a condition or a sort order was refused, or a day is missing.
+  A review exits with 0 only if all the text that was laid out has been written.
 
-**Reading** is proved in these parts:
-- A day's cell means just what "The files" says, and anything else is refused.
-- Without a calendar, every column but the four named ones is a day. A review has at least one day.
-- With a calendar, an instrument's days are exactly the calendar's days from its `first_day` to its
-  `last_day`.
-- A renaming with only one of its two cells filled is refused. With both, it's kept as given.
-- Each row that's read gives one instrument, and no two have the same present name.
-- An instrument is found to have a row for each of its names just when "Reviewing from exports" says
-  so. The first such row is the one that's found, and the instruments are then refused.
-- A table is accepted if, and only if, its bands and ranges follow the rules in "The files" and no
-  range is given twice.
+### Only tested
+- **Most of reading the files** is only tested. That includes splitting them into rows and cells,
+  reading headings, names, dates and most numbers, accepting every valid file, passing the right
+  cells and exports to the proved parts, and matching each day with its date.
+- **Reading `--where` and `--sort`** is only tested, as are passing them on and whether a row meets
+  a condition.
+- **The text that's printed** is only tested. That covers the report's lines and digits, the
+  warnings' words and order, and which mistake a message names.
+- **Which exit code a mistake gets** is only tested, as is that a warning which can't be written
+  leaves the code alone.
+- **That exports give the same report as date columns** is only tested.
+- **That the command never crashes** is only tested. It makes checks as it runs, and one that failed
+  would end the run before any of the report was printed.
 
-**Counting the exports' rows** is proved:
-- Every trade dated in the period is counted exactly once, for the one instrument that was listed
-  under that name on that date, or else its row is refused.
-- The rows with trades outside the period are counted exactly, with their earliest and latest dates.
-- A well-formed row is refused just when rule 2 or 3 of "Reviewing from exports" says so.
-- A day is reported as missing just when rule 4 says so, and it's the earliest such day.
-- No row changes which days an instrument's average is over.
-- The order of the rows doesn't change any instrument's result, if both orders are accepted.
-- A renamed instrument gets the same result as if it had always had its present name, if the rows
-  are accepted both ways.
+## Working on the code
+`stet prove` checks the proofs, and `stet test --scripts` runs all the tests. NOTES.md has the rules
+that a change has to keep.
 
-That exports give the same report as date columns is only tested.
-
-**Picking and sorting rows** is proved:
-- Every instrument that meets all the conditions is picked, once, and no other is.
-- Rows are in order of each sort field in turn, with missing values last and ties in the file's order.
-- Each field holds exactly the value that was read or worked out. `band_changed` and `tick_changed`
-  are true just when the old and new values differ, and `unrated` just when there's no new band.
-
-**The command** is proved to print no report if a file, a condition or a sort order was refused, or
-if a day is missing from the exports. A review exits with 0 only if all the text that was laid out
-has been written.
-
-**Warnings** are proved to come only after a whole report, and to be about all the instruments. A
-review that exits with 0 has tried to print each one that's due:
-- One is due if some day had an instrument listed and no trade. Just those days are found, in date
-  order. Matching each day with its date is only tested.
-- The other is due if a row with trades was outside the period.
-
-The command as a whole isn't proved never to crash. It makes checks as it runs, and one that failed
-would end the run before any of the report was printed.
-
-test/compare.py compares whole reports with a separate model, test/model.py. It tries 1,400 small reviews
-with random tables, conditions and sort orders. It also tries 3,000 small reviews from exports,
-shuffled, split and often with mistakes, half of them with renamings. Each has to give the same report
-as its date columns, or name the first mistake. Each report has to come with just the warnings that
-the model expects. test/large.py does the same for 50,000 instruments over 92 days, and for a year
-of exports for 10,000. test/reasons.py tries about 2,000 ways to write a price, tick or threshold,
-and each has to be accepted, or refused for a reason that's true of it.
+- src/input/ has a reader for each kind of file, and each module's tests are beside it.
+- src/end_to_end/ tests the whole command, with a file for each subject.
+- test/model.py is a separate, plain model of the review. test/compare.py compares the command with
+  it on 4,400 small random reviews, which test/draw.py draws. test/large.py does the same for 50,000
+  instruments over 92 days, and for a year of exports for 10,000.
+- test/reasons.py checks about 2,000 ways to write a number, and test/run.sh checks what happens
+  when output can't be written.
