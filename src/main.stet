@@ -191,8 +191,9 @@ fn run(options: Options) {
   }
 
   ticks = read_file(options.ticks, read_table)
-  trading = read_trading(options)
-  print_review(report_rows(trading.instruments, ticks, wanted, sort_keys), trading.warnings)
+  Trading { instruments, warnings: due } = read_trading(options)
+  rows = report_rows(instruments, ticks, wanted, sort_keys)
+  print_review(rows, due)
 }
 
 fn main() -> u8 {
