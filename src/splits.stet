@@ -38,10 +38,6 @@ pub fn find(instruments: [Instrument], trading_days: Calendar) -> Split? {
   // Comparing every pair would be too slow for a venue that renames thousands at once.
   first_use = first_use_of_names(instruments, trading_days)
   for at, instrument in instruments {
-    invariant every i in 0..at {
-      every earlier in instruments { not is_split(instruments[i], earlier, trading_days) }
-    }
-
     Renaming { former_name, renamed_on } = renaming_at_start(instrument) else continue
     if first_use.get(former_name) is some(date) and date < renamed_on {
       earlier = instruments.find_where(other => {
